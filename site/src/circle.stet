@@ -1,0 +1,85 @@
+// Circles of dice, and the challenges that are made by opening one up.
+import ./catalog { all_dice }
+import ./die { Die }
+import ./piece { Color, Piece }
+
+// The game is won when the circle has as many dice as a clock has hours.
+pub const full_circle = 12
+
+// A chain of dice that one more would close into a circle.
+pub type Challenge { pub readonly chain: List<Piece>, pub readonly answers: List<Die> }
+  claim 2 <= @chain.size < full_circle and is_chain(@chain)
+  // A challenge is set only if some die can meet it.
+  claim @answers.size > 0 and every answer in @answers { closes(@chain, answer) }
+
+pub type Circle { pub readonly pieces: List<Piece> }
+  claim 3 <= @pieces.size <= full_circle
+  claim every at in 1..@pieces.size { @pieces[at - 1].die.beats(@pieces[at].die) }
+  claim @pieces[@pieces.size - 1].die.beats(@pieces[0].die)
+
+fn is_chain(pieces: [Piece]) -> Bool {
+  claim result == every at in 1..pieces.size { pieces[at - 1].die.beats(pieces[at].die) }
+
+  for at in 1..pieces.size {
+    if not pieces[at - 1].die.beats(pieces[at].die) { return false }
+  }
+
+  true
+}
+
+fn closes(chain: [Piece], die: Die) -> Bool {
+  require chain.size > 0
+
+  die.beats(chain[0].die)
+    and chain[chain.size - 1].die.beats(die)
+    and not chain.any(piece => piece.die.is_twin_of(die))
+}
+
+pub fn Challenge.of(chain: [Piece]) -> Challenge? {
+  claim (result is not none)
+    == (2 <= chain.size < full_circle
+      and is_chain(chain)
+      and any die in all_dice { closes(chain, die) })
+  claim if result is some(challenge) { challenge.chain == chain }
+
+  if not (2 <= chain.size < full_circle and is_chain(chain)) { return none }
+  answers = all_dice.filter(die => closes(chain, die))
+  if answers.is_empty() { return none }
+  Challenge { chain, answers }
+}
+
+pub fn Challenge.to_beat(self) -> Piece { @chain[0] }
+
+pub fn Challenge.to_lose_to(self) -> Piece { @chain[@chain.size - 1] }
+
+pub fn Challenge.circle_size(self) -> Int { @chain.size + 1 }
+
+pub fn Challenge.new_color(self) -> Color { Color.all[@chain.size] }
+
+// Returns none if this die doesn't meet the challenge.
+pub fn Challenge.close_with(self, die: Die) -> Circle? {
+  spec is_new = every piece in @chain { not piece.die.is_twin_of(die) }
+  claim (result is not none)
+    == (die.beats(@to_beat().die) and @to_lose_to().die.beats(die) and is_new)
+  claim if result is some(circle) {
+    circle.pieces == @chain + [Piece { color: @new_color(), die }]
+  }
+
+  if not closes(@chain, die) { return none }
+  Circle { pieces: @chain + [Piece { color: @new_color(), die }] }
+}
+
+// Nobody is ever left pouring for a die that doesn't exist.
+pub proof fn every_challenge_can_be_met(challenge: Challenge) {
+  claim challenge.close_with(challenge.answers[0]) is not none
+}
+
+// A challenge for each place where the circle could take another die.
+pub fn Circle.openings(self) -> List<Challenge> {
+  var challenges = List<Challenge>()
+  for at in 0..@pieces.size {
+    if Challenge.of(@pieces[at..] + @pieces[..at]) is some(challenge) { challenges.push(challenge) }
+  }
+
+  challenges
+}

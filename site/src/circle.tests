@@ -1,0 +1,39 @@
+import ./die { ordinary }
+
+const ruby = Piece { color: :ruby, die: Die { faces: [2, 2, 2, 3, 6, 6] } }
+const sky = Piece { color: :sky, die: Die { faces: [1, 1, 4, 5, 5, 5] } }
+const steady = Die { faces: [3, 4, 3, 4, 3, 4] }
+
+fn first_challenge() -> Challenge { Challenge.of([ruby, sky]) else panic("it has answers") }
+
+test "a die has to beat one rival and lose to the other" {
+  challenge = first_challenge()
+  expect challenge.answers.size == 46
+  expect challenge.close_with(steady)?.pieces == [ruby, sky, Piece { color: :honey, die: steady }]
+
+  // An ordinary die is even with both.
+  expect challenge.close_with(ordinary) is none
+}
+
+test "no challenge is set that can't be met" {
+  // No die loses to this one.
+  hopeless = Piece { color: :sky, die: Die { faces: [0, 0, 0, 0, 0, 21] } }
+  expect ruby.die.beats(hopeless.die)
+  expect Challenge.of([ruby, hopeless]) is none
+}
+
+expect Challenge.of([sky, ruby]) is none
+expect Challenge.of([ruby]) is none
+
+test "a circle opens between any two neighbors, and keeps its order" {
+  circle = first_challenge().close_with(steady) else panic("it closes")
+  names = circle.openings().map(opening => opening.chain.map(piece => piece.name()).join(" "))
+  expect names == ["Ruby Sky Honey", "Sky Honey Ruby", "Honey Ruby Sky"]
+}
+
+test "the twin of a die in the chain doesn't close it" {
+  honey = Piece { color: :honey, die: steady }
+  challenge = Challenge.of([ruby, sky, honey, ruby, sky]) else panic("it has answers")
+  expect challenge.answers.size == 45
+  expect challenge.close_with(steady.sorted()) is none
+}
