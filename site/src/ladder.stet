@@ -1,0 +1,71 @@
+// The course of a game: which rivals it begins with, and where each circle is opened next.
+import random
+import ./catalog { all_dice }
+import ./circle { Challenge, Circle }
+import ./die { Die }
+import ./piece { Piece }
+
+pub type Standing = playing(Challenge) | finished(Circle)
+
+// A beginner who presses at an even pace has a good chance against these two.
+pub const first_rivals: List<Die> = [
+  Die { faces: [2, 2, 2, 3, 6, 6] },
+  Die { faces: [1, 1, 4, 5, 5, 5] },
+]
+
+// The longer the circle, the fewer the dice that should be able to close it.
+table answers_wanted(circle_size: Int) -> Int {
+  3    => 40
+  4    => 36
+  5    => 30
+  6    => 24
+  7    => 18
+  8    => 13
+  9    => 9
+  10   => 6
+  11   => 4
+  else => 1
+}
+
+// The rivals for a later game. Neither has a face of more than nine pips, so they're easy to read.
+pub fn random_rivals(seed: Int) -> List<Die> {
+  var rng = random.new(seed)
+  tame = all_dice.filter(die => die.faces.all(pips => pips <= 9))
+  loop {
+    rivals = rng.sample(tame, 2)
+    challenge = challenge_between(rivals) else continue
+    if challenge.answers.size >= answers_wanted(3) { return rivals }
+  }
+}
+
+fn challenge_between(rivals: [Die]) -> Challenge? {
+  [first, second, ..] = rivals else return none
+  Challenge.of([Piece { color: :ruby, die: first }, Piece { color: :sky, die: second }])
+}
+
+// The game ends at a full circle, or at one that has no room anywhere for another die.
+pub fn standing_after(circle: Circle) -> Standing {
+  wanted = answers_wanted(circle.pieces.size + 1)
+  match circle.openings().min_by(opening => (opening.answers.size - wanted).abs()) {
+    some(challenge) => :playing(challenge)
+    none => :finished(circle)
+  }
+}
+
+// A circle's dice in the order that they were made, which is all that has to be saved.
+pub fn history_of(circle: Circle) -> List<Die> {
+  circle.pieces.sorted_by(piece => Int(piece.color)).map(piece => piece.die)
+}
+
+// Plays a history through the rules, and stops at the first die that breaks one. So nothing that's
+// been saved, even by hand, can put a false circle or a hopeless challenge on the table.
+pub fn replay(history: [Die]) -> Standing {
+  var challenge = challenge_between(history) else return replay(first_rivals)
+  for die in history[2..] {
+    circle = challenge.close_with(die) else break
+    :playing(next) = standing_after(circle) else return :finished(circle)
+    challenge = next
+  }
+
+  :playing(challenge)
+}
