@@ -69,3 +69,14 @@ pub fn Side.transform(self) -> Text {
 pub fn Side.light(self) -> F64 {
   (0.25 - 0.2 * @outward.x + 0.55 * @outward.y + 0.5 * @outward.z).clamp(0.0, 1.0)
 }
+
+// The side's corners on a cube of this scale, as the points of an SVG polygon.
+pub fn Side.corners(self, scale: F64) -> Text {
+  points = [(-1.0, -1.0), (1.0, -1.0), (1.0, 1.0), (-1.0, 1.0)].map(((across, down)) => {
+    x = (@outward.x + across * @across.x + down * @down.x) * scale
+    y = (@outward.y + across * @across.y + down * @down.y) * -scale
+    "{x.to_fixed(4)},{y.to_fixed(4)}"
+  })
+
+  points.join(" ")
+}

@@ -1,0 +1,50 @@
+// The workbench: the funnel, the six faces laid out in a row, and the button that does it all.
+import ./circle { Challenge }
+import ./faces { FaceTile }
+import ./funnel { Funnel }
+import ./game
+
+pub view Bench(challenge: Challenge) {
+  <section class="bench color-{challenge.new_color().name}" aria-label="Your die">
+    <div class="alcove" on.pointerdown={press_by_pointer(event)}>
+      <Funnel stream={game.stream}/>
+    </div>
+    <ol class="tray">
+      for face, pips in game.stream.pour.faces key face {
+        <li><FaceTile pips={pips}/><span>{pips}</span></li>
+      }
+    </ol>
+    <PourButton/>
+  </section>
+}
+
+fn press_by_pointer(event: PointerEvent) {
+  if event.button == 0 { game.press() }
+}
+
+pub fn press_by_key(event: KeyEvent) {
+  event.prevent_default()
+  if not event.repeat { game.press() }
+}
+
+// Timing is the game, so this acts as it goes down, and doesn't wait for a click. Only assistive
+// technology sends a click that has no count.
+view PourButton() {
+  <button
+    id="pour"
+    class="pour-button"
+    on.pointerdown={press_by_pointer(event)}
+    on.keydown={if event.key is " " | "Enter" { press_by_key(event) }}
+    on.keyup={if event.key == " " { event.prevent_default() }}
+    on.click={if event.click_count == 0 { game.press() }}
+  >
+    match game.phase {
+      :ready => "Pour"
+      :pouring if game.stream.pour.can_turn() => "Turn the die"
+      :pouring => "The sixth face gets the rest"
+      :setting => "Setting…"
+      :judged if game.closed_circle is none => "Try again"
+      :judged => "Widen the circle"
+    }
+  </button>
+}
