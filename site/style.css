@@ -16,6 +16,7 @@
 }
 
 body { background: var(--felt) }
+h2, h3 { font-family: var(--font-heading) }
 
 .table-top {
   min-height: 100dvh;
@@ -37,6 +38,9 @@ body { background: var(--felt) }
 .brief { grid-area: brief; display: block; padding: 0.5rem 0; text-align: center; text-wrap: balance }
 .brief h2 { margin: 0; font-size: clamp(1.2rem, 2.6vw, 2rem); line-height: 1.25 }
 .brief p { margin: 0.35rem 0 0; color: var(--faint); font-size: 1rem }
+
+.panel { padding: 0.65rem 0.9rem; border: 1px solid #ffffff14; border-radius: 1rem; background: #061a1999 }
+.panel h3 { margin: 0; font-size: 1.05rem }
 
 /* An element takes a die's color from one of these classes. */
 .color-ruby { --die: #ff7070 }

@@ -1,9 +1,8 @@
 // The page's frame, and its keys.
 import ./bench { Bench }
-import ./catalog { all_dice }
-import ./circle { Challenge }
-import ./faces { Name }
+import ./brief { Brief }
 import ./game
+import ./goals { Goals }
 
 view Page() {
   <div class="table-top dark" on.keydown={hear_key(event)}>
@@ -12,6 +11,7 @@ view Page() {
       <main class="workshop">
         <Brief challenge={challenge}/>
         <Bench challenge={challenge}/>
+        <Goals challenge={challenge}/>
       </main>
     }
   </div>
@@ -24,14 +24,4 @@ fn hear_key(event: KeyEvent) {
     "Escape" => game.abandon_pour()
     else => return
   }
-}
-
-view Brief(challenge: Challenge) {
-  <hgroup class="brief">
-    <h2>
-      "Pour a die that beats " <Name color={challenge.to_beat().color}/>
-      " and loses to " <Name color={challenge.to_lose_to().color}/>
-    </h2>
-    <p>"{challenge.answers.size} of the {all_dice.size} possible dice can do it."</p>
-  </hgroup>
 }

@@ -1,5 +1,6 @@
 // The state of the game, and what the player can do to it.
 import ./circle { Challenge }
+import ./die { Pips }
 import ./ladder
 import ./stream { Pace, Stream }
 
@@ -19,6 +20,8 @@ pub live closed_circle = if @standing is :playing(challenge) and @poured is some
 } else {
   none
 }
+
+pub live faces_on_show: List<Pips> = if @phase == :ready { [] } else { @stream.pour.faces_so_far() }
 
 // The whole game can be played with this one button.
 pub fn press() {
