@@ -42,6 +42,9 @@ h2, h3 { font-family: var(--font-heading) }
 .panel { padding: 0.65rem 0.9rem; border: 1px solid #ffffff14; border-radius: 1rem; background: #061a1999 }
 .panel h3 { margin: 0; font-size: 1.05rem }
 
+.circle-so-far { grid-area: ring; align-self: start; display: grid; gap: 0.6rem }
+.circle-so-far > p { margin: 0; color: var(--faint) }
+
 /* An element takes a die's color from one of these classes. */
 .color-ruby { --die: #ff7070 }
 .color-sky { --die: #6fcbff }

@@ -1,8 +1,10 @@
 // The page's frame, and its keys.
 import ./bench { Bench }
 import ./brief { Brief }
+import ./circle { Challenge, full_circle }
 import ./game
 import ./goals { Goals }
+import ./ring { Ring }
 
 view Page() {
   <div class="table-top dark" on.keydown={hear_key(event)}>
@@ -12,9 +14,21 @@ view Page() {
         <Brief challenge={challenge}/>
         <Bench challenge={challenge}/>
         <Goals challenge={challenge}/>
+        <CircleSoFar challenge={challenge}/>
       </main>
     }
   </div>
+}
+
+view CircleSoFar(challenge: Challenge) {
+  <section class="circle-so-far panel">
+    <h3>"Your circle"</h3>
+    <p>"Each die beats the one that it points to. Can you get to {full_circle}?"</p>
+    <Ring
+      pieces={game.closed_circle?.pieces else challenge.chain}
+      missing={if game.closed_circle is none { challenge.new_color() } else { none }}
+    />
+  </section>
 }
 
 // Space belongs to whichever control has the focus, and otherwise to the pour.

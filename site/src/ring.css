@@ -1,0 +1,52 @@
+.ring { position: relative; width: 100%; aspect-ratio: 1; container-type: inline-size }
+svg { display: block; width: 100%; overflow: visible; animation: fade-in 0.9s }
+
+.arrow path { fill: none; stroke: var(--cream); stroke-width: 0.8; stroke-linecap: round; stroke-linejoin: round }
+.arrow text { fill: var(--faint); font-size: 3.4px; text-anchor: middle; dominant-baseline: central }
+.arrow tspan { fill: var(--die); font-weight: 700 }
+.wanted { opacity: 0.5 }
+.wanted .shaft { stroke-dasharray: 0.1 2 }
+.closed .arrow path { stroke: var(--brass) }
+
+/* A light runs round a circle that has just closed. */
+.halo { fill: none; stroke: #ffe39a; stroke-width: 3.5; stroke-linecap: round; stroke-dasharray: 18 82; opacity: 0 }
+.closed .halo { animation: lap 2.6s ease-in-out }
+
+.hub { position: absolute; inset: 0; display: grid; place-content: center; margin: 0; color: var(--faint); font-size: 3.8cqw; text-align: center }
+.hub b { color: var(--cream); font: 700 13cqw / 1 var(--font-heading) }
+.closed .hub b { color: var(--brass) }
+
+.seat {
+  --side: calc(var(--size) * 1cqw);
+  position: absolute;
+  inset: 0;
+  display: grid;
+  grid-template: 0.9fr 1fr 1fr / repeat(3, 1fr);
+  align-items: stretch;
+  gap: calc(var(--side) * 0.035);
+  width: var(--side);
+  height: var(--side);
+  min-height: 0;
+  margin: auto;
+  padding: calc(var(--side) * 0.07);
+  border: 0;
+  border-radius: 18%;
+  background: var(--die);
+  box-shadow: 0 calc(var(--side) * 0.06) 0 color-mix(in oklab, var(--die) 55%, black);
+  color: var(--ink);
+  font-size: calc(var(--side) * 0.13 + 1.3cqw);
+  font-weight: 700;
+  line-height: 1;
+  transform: rotate(var(--angle)) translateY(calc(var(--reach) * -1cqw)) rotate(calc(-1 * var(--angle)));
+  transition: all 0.6s, scale 0.15s;
+}
+
+.seat > * { display: grid; place-content: center; min-width: 0; min-height: 0 }
+.seat b { grid-column: 1 / -1; font-family: var(--font-heading); font-size: 0.9em }
+.seat span { border-radius: 25%; background: #ffffff70 }
+
+.vacant { outline: 2px dashed var(--die); outline-offset: -2px; background: none; box-shadow: none; color: var(--die); animation: fade-in 0.9s }
+.vacant span { background: none }
+
+@keyframes fade-in { from, 30% { opacity: 0 } }
+@keyframes lap { 15%, 80% { opacity: 0.7 } to { stroke-dashoffset: -300 } }

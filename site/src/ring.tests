@@ -1,0 +1,30 @@
+import test_tabs { css }
+import ./player { open_game, pour, text_of }
+
+with test_tabs
+
+test "the seats run clockwise from Ruby's" {
+  seating = Seating { count: 4, anchor: 2 }
+  expect List.filled_by(4, seat => seating.angle(seat)) == [300.0, 390.0, 120.0, 210.0]
+}
+
+test "the circle has an empty seat until the right die is poured, and then opens again" {
+  tab = open_game()
+  expect text_of(tab, ".seat > *") == "Ruby 2 2 2 3 6 6 Sky 1 1 4 5 5 5 Honey ? ? ? ? ? ?"
+  expect text_of(tab, ".arrow text") == "20–16" and tab.count(css(".arrow.wanted")) == 2
+
+  pour(tab, [4, 3, 4, 3, 4])
+  expect text_of(tab, ".seat > *") == "Ruby 2 2 2 3 6 6 Sky 1 1 4 5 5 5 Honey 3 3 3 4 4 4"
+  expect text_of(tab, ".arrow text") == "20–16 21–12 21–12" and text_of(tab, ".hub b") == "3"
+
+  tab.press_in("Widen the circle", "enter")
+  expect text_of(tab, ".seat b") == "Sky Honey Ruby Mint" and text_of(tab, ".hub b") == "4"
+  expect text_of(tab, ".arrow text") == "21–12 21–12"
+  expect text_of(tab, ".brief h2") == "Pour a die that beats Sky and loses to Ruby"
+}
+
+test "a die that fails takes no seat" {
+  tab = open_game()
+  pour(tab, [1, 1, 1, 1, 1])
+  expect text_of(tab, ".vacant b") == "Honey"
+}
