@@ -65,11 +65,19 @@ h2, h3 { font-family: var(--font-heading) }
 }
 
 .die-name { color: var(--die); font-weight: 700 }
-.face-tile { display: block; width: 100%; height: auto }
-.face-tile rect { fill: var(--die) }
+.face-tile { display: block; width: 100%; height: auto; overflow: visible }
+
+.face-tile rect {
+  fill: var(--face, var(--die));
+  stroke: var(--edge, none);
+  stroke-width: 0.05;
+  stroke-dasharray: 0.14 0.1;
+}
+
+.socket { fill: none; stroke: var(--pip, var(--ink)); stroke-width: 0.04 }
 
 /* A new pip pops in, and the others slide over to make room. */
-.pip { fill: var(--ink); transition: cx 0.12s, cy 0.12s, r 0.12s }
+.pip { fill: var(--pip, var(--ink)); transition: cx 0.12s, cy 0.12s, r 0.12s }
 @starting-style { .pip { r: 0 } }
 
 @media (prefers-reduced-motion: reduce) {

@@ -7,7 +7,7 @@ import ./goals { Goals }
 import ./ring { Ring }
 
 view Page() {
-  <div class="table-top dark" on.keydown={hear_key(event)}>
+  <div class="table-top dark" on.keydown={hear_key(event)} on.click={return_focus(event)}>
     <header class="masthead"><h1>"Pour Your Own Dice"</h1></header>
     if game.standing is :playing(challenge) {
       <main class="workshop">
@@ -29,6 +29,11 @@ view CircleSoFar(challenge: Challenge) {
       missing={if game.closed_circle is none { challenge.new_color() } else { none }}
     />
   </section>
+}
+
+// Someone who has clicked Hint and then presses Space means to pour, and not to get another hint.
+fn return_focus(event: PointerEvent) {
+  if event.click_count > 0 and not event.touch { Window.focus("pour") }
 }
 
 // Space belongs to whichever control has the focus, and otherwise to the pour.

@@ -1,7 +1,7 @@
-.bench { grid-area: bench; display: grid; gap: 0.75rem; align-content: start }
+.bench { grid-area: bench; display: grid; gap: 0.6rem; align-content: start }
 
 .alcove {
-  height: clamp(15rem, 100dvh - 23.5rem, 36rem);
+  height: clamp(15rem, 100dvh - 25.5rem, 36rem);
   overflow: hidden;
   border: 4px solid var(--brass);
   border-radius: 7rem 7rem 1rem 1rem;
@@ -15,7 +15,8 @@
   -webkit-tap-highlight-color: transparent;
 }
 
-.tray { display: grid; grid-template-columns: repeat(6, 1fr); gap: 0.5rem; margin: 0; padding: 0; list-style: none; text-align: center }
+.coach { min-height: 2.7em; margin: 0.25rem 0 0; line-height: 1.35; text-align: center; text-wrap: balance }
+.aids { display: grid; grid-template-columns: 1fr 1fr; gap: 0.5rem }
 
 .pour-button {
   height: 3.5rem;

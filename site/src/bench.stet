@@ -1,20 +1,21 @@
 // The workbench: the funnel, the six faces laid out in a row, and the button that does it all.
+import icons { Icon }
 import ./circle { Challenge }
-import ./faces { FaceTile }
+import ./coach
 import ./funnel { Funnel }
 import ./game
+import ./sketch
+import ./tray { Tray }
 
 pub view Bench(challenge: Challenge) {
   <section class="bench color-{challenge.new_color().name}" aria-label="Your die">
     <div class="alcove" on.pointerdown={press_by_pointer(event)}>
-      <Funnel stream={game.stream}/>
+      <Funnel stream={game.stream} plan={sketch.planned}/>
     </div>
-    <ol class="tray">
-      for face, pips in game.stream.pour.faces key face {
-        <li><FaceTile pips={pips}/><span>{pips}</span></li>
-      }
-    </ol>
+    <Tray/>
     <PourButton/>
+    <p class="coach" aria-live="polite">{coach.advice(challenge)}</p>
+    <Aids challenge={challenge}/>
   </section>
 }
 
@@ -47,4 +48,24 @@ view PourButton() {
       :judged => "Widen the circle"
     }
   </button>
+}
+
+view Aids(challenge: Challenge) {
+  <div class="aids">
+    if game.phase == :pouring {
+      <button on.click={game.abandon_pour()}><Icon name={icons.undo_2}/>"Stop pouring"</button>
+    } else if game.phase == :ready and sketch.planned is not none {
+      <button on.click={sketch.clear()}><Icon name={icons.eraser}/>"Drop the plan"</button>
+    } else {
+      <button disabled={not game.can_plan} on.click={game.begin_plan()}>
+        <Icon name={icons.pencil}/>"Plan it first"
+      </button>
+    }
+    <button
+      disabled={not game.can_plan or game.has_working_plan}
+      on.click={game.take_hint(challenge)}
+    >
+      <Icon name={icons.lightbulb}/>"Hint"
+    </button>
+  </div>
 }

@@ -3,17 +3,23 @@ import ./die { Pips }
 import ./piece { Color }
 import ./pip_layout { spots }
 
-// The pips of one face, in a square that runs from -1 to 1.
-pub view Dots(pips: Pips) {
-  for at, spot in spots(pips) key at {
-    <circle class="pip" cx={spot.x} cy={spot.y} r={spot.radius}/>
+// The pips of one face, in a square that runs from -1 to 1. Any more that are planned are drawn as
+// empty sockets.
+pub view Dots(pips: Pips, planned: Pips) {
+  for at, spot in spots(max(pips, planned)) key at {
+    <circle
+      class={if at < pips { "pip" } else { "socket" }}
+      cx={spot.x}
+      cy={spot.y}
+      r={spot.radius}
+    />
   }
 }
 
-pub view FaceTile(pips: Pips) {
+pub view FaceTile(pips: Pips, planned: Pips = 0) {
   <svg class="face-tile" viewBox="-1 -1 2 2" aria-hidden="true">
     <rect x="-1" y="-1" width="2" height="2" rx="0.4"/>
-    <Dots pips={pips}/>
+    <Dots pips={pips} planned={planned}/>
   </svg>
 }
 

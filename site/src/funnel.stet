@@ -1,7 +1,8 @@
 // The picture of the funnel, the falling pips and the die that catches them.
 import ./cube
-import ./die { pip_total }
+import ./die { Die, pip_total }
 import ./faces { Dots }
+import ./plan { cues }
 import ./pour { Pour }
 import ./stream { Stream, beats_to_fall }
 
@@ -10,7 +11,7 @@ const row_height = 21.7
 const throat_y = 150.0
 const landing_y = 326.0
 
-pub view Funnel(stream: Stream) {
+pub view Funnel(stream: Stream, plan: Die?) {
   live pour = stream.pour
 
   <svg
@@ -20,16 +21,10 @@ pub view Funnel(stream: Stream) {
     aria-label="A funnel with {@pour.pips_left.with_noun("pip", "pips")} in it, above a die"
   >
     <ellipse class="shadow" cy="462" rx="122" ry="46"/>
-    <g transform="translate(0 380) scale(76)"><Cube pour={@pour}/></g>
+    <g transform="translate(0 380) scale(76)"><Cube pour={@pour} plan={plan}/></g>
     <path class="chain" d="M -88 26 L -104 -40 M 88 26 L 104 -40"/>
     <path class="glass" d="M -94 26 L -16 160 V 196 H 16 V 160 L 94 26 Z"/>
-    for pip in @pour.pips_landed()..pip_total {
-      (x, y) = bead_position(F64(pip) - stream.beats)
-      <g class="bead" transform="translate({x} {y})">
-        <circle r="11.5"/>
-        <circle class="glint" cx="-4" cy="-4" r="2.8"/>
-      </g>
-    }
+    <Beads stream={stream} plan={plan}/>
     <path class="shine" d="M -76 44 L -44 98"/>
     <rect class="brass" x="-102" y="16" width="204" height="12" rx="6"/>
     <rect
@@ -47,6 +42,26 @@ pub view Funnel(stream: Stream) {
     <text class="face-up" x="84" y="160">{@pour.faces[@pour.face_up]}</text>
     <text class="caption" x="84" y="180">"on face {@pour.face_up + 1}"</text>
   </svg>
+}
+
+view Beads(stream: Stream, plan: Die?) {
+  live cued: List<Int> = plan.map(die => cues(die, stream.pour)) else []
+
+  // A cut falls halfway between two pips, where a press has the most room to be early or late.
+  for pip in 0..pip_total if @cued.has(pip) {
+    wait = F64(pip) + 0.5 - stream.beats
+    if -F64(beats_to_fall) < wait < 0.0 {
+      <path class="cut" d="M -30 {bead_position(wait).1} h 60"/>
+    }
+  }
+
+  for pip in stream.pour.pips_landed()..pip_total {
+    (x, y) = bead_position(F64(pip) - stream.beats)
+    <g class="bead" class.cue={@cued.has(pip)} transform="translate({x} {y})">
+      <circle r="11.5"/>
+      <circle class="glint" cx="-4" cy="-4" r="2.8"/>
+    </g>
+  }
 }
 
 // Where a pip is, given how many beats it has to wait at the throat. A falling pip's wait is
@@ -77,7 +92,7 @@ fn resting_place(place: Int) -> (F64, F64) {
 
 fn blend(from: F64, to: F64, part: F64) -> F64 { from + (to - from) * part }
 
-view Cube(pour: Pour) {
+view Cube(pour: Pour, plan: Die?) {
   // A press takes effect at once, and the picture catches up.
   var turns = 0.0
   live goal = F64(pour.face_up)
@@ -102,7 +117,7 @@ view Cube(pour: Pour) {
   for side in @sides {
     <g class="side" class.up={side.face == pour.face_up} transform={side.transform()}>
       <rect x="-0.86" y="-0.86" width="1.72" height="1.72" rx="0.34" style.--light={side.light()}/>
-      <Dots pips={pour.faces[side.face]}/>
+      <Dots pips={pour.faces[side.face]} planned={plan.map(die => die.faces[side.face]) else 0}/>
     </g>
   }
 }

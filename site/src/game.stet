@@ -1,7 +1,8 @@
 // The state of the game, and what the player can do to it.
-import ./circle { Challenge }
-import ./die { Pips }
+import ./circle { Challenge, Circle }
+import ./die { Die, Pips, ordinary }
 import ./ladder
+import ./sketch
 import ./stream { Pace, Stream }
 
 // A press that just misses the last pip mustn't sweep the result away, so a die first has to set.
@@ -14,14 +15,21 @@ pub var phase = Phase.ready
 pub var stream = Stream(0.0)
 
 pub live poured = @stream.pour.finished_die()
+pub live closed_circle = circle_closed_by(@poured)
 
-pub live closed_circle = if @standing is :playing(challenge) and @poured is some(die) {
-  challenge.close_with(die)
-} else {
-  none
+pub live faces_on_show: List<Pips> = match (@phase, sketch.planned) {
+  (:ready, some(plan)) => plan.faces
+  (:ready, none) => []
+  else => @stream.pour.faces_so_far()
 }
 
-pub live faces_on_show: List<Pips> = if @phase == :ready { [] } else { @stream.pour.faces_so_far() }
+pub live can_plan = @phase != :pouring and @closed_circle is none
+pub live has_working_plan = circle_closed_by(sketch.planned) is not none
+
+fn circle_closed_by(die: Die?) -> Circle? {
+  :playing(challenge) = @standing else return none
+  challenge.close_with(try die)
+}
 
 // The whole game can be played with this one button.
 pub fn press() {
@@ -37,6 +45,7 @@ pub fn press() {
 fn start_pour(challenge: Challenge) {
   @stream = Stream(Pace.steady.pips_per_second(challenge.circle_size()))
   @phase = :pouring
+  sketch.let_go()
   run_stream()
 }
 
@@ -58,8 +67,23 @@ action run_stream() {
 }
 
 fn move_on() {
-  if @closed_circle is some(circle) { @standing = ladder.standing_after(circle) }
+  if @closed_circle is some(circle) {
+    @standing = ladder.standing_after(circle)
+    sketch.clear()
+  }
+
   refill_funnel()
+}
+
+// After a miss, a new plan begins as the die that missed.
+pub fn begin_plan() {
+  sketch.begin(@poured else ordinary)
+  refill_funnel()
+}
+
+pub fn take_hint(challenge: Challenge) {
+  begin_plan()
+  sketch.follow_hint(challenge)
 }
 
 pub fn abandon_pour() {

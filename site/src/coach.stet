@@ -1,0 +1,37 @@
+// The line under the button, which says what to do next.
+import ./circle { Challenge }
+import ./die { Die }
+import ./game
+import ./plan { pips_from_answer }
+import ./sketch
+
+pub fn advice(challenge: Challenge) -> Text {
+  if game.poured is some(die) { return after_pour(challenge, die) }
+  match (game.phase, sketch.planned) {
+    (:ready, none) =>
+      "Tap or press Space to pour, then again for each new face. The sixth gets the rest."
+    (:ready, some(plan)) => about_plan(challenge, plan)
+    (_, none) => "Each press turns up a new face. A pip counts when it lands."
+    (_, some(_)) => "Press as each red line meets the die. To leave a face blank, press once more."
+  }
+}
+
+fn after_pour(challenge: Challenge, die: Die) -> Text {
+  if game.closed_circle is not none {
+    return "Each die beats the next, and the last beats the first."
+  }
+
+  "That was {distance(challenge, die)} away from a die that works."
+}
+
+fn about_plan(challenge: Challenge, plan: Die) -> Text {
+  if sketch.lifted is not none { return "Now choose the face to put that pip on." }
+  if game.has_working_plan { return "This plan works. Now pour it!" }
+  move =
+    sketch.hinted else return "To move a pip, choose its face and then another. Watch the grids."
+  "A pip moved from face {move.from + 1} to face {move.to + 1}. That leaves {distance(challenge, plan)} to move."
+}
+
+fn distance(challenge: Challenge, die: Die) -> Text {
+  pips_from_answer(challenge, die).with_noun("pip", "pips")
+}

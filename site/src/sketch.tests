@@ -1,0 +1,68 @@
+import test_tabs { css, wait }
+import ./player { let_pips_land, open_game, pips_left, pour, text_of }
+
+with test_tabs
+
+test "a plan is tried out in the grids, and closes nothing until it's poured" {
+  tab = open_game()
+  tab.click("Plan it first")
+  expect text_of(tab, ".totals dd") == "15 15 6 15 15 6" and not tab.is_disabled("Hint")
+  tab.click("Face 6, 6 pips")
+  tab.click("Face 2, 2 pips")
+  expect text_of(tab, ".tray span") == "1 3 3 4 5 5"
+  expect text_of(tab, ".totals dd") == "18 16 2 12 15 9"
+  expect text_of(tab, ".coach") == "This plan works. Now pour it!" and tab.is_disabled("Hint")
+  expect text_of(tab, ".vacant b") == "Honey"
+
+  // Space pours, though a face was the last thing clicked.
+  pour(tab, [1, 3, 3, 4, 5])
+  expect text_of(tab, ".tray span") == "1 of 1 3 of 3 3 of 3 4 of 4 5 of 5 5 of 5"
+  tab.press_in("Widen the circle", "enter")
+  expect text_of(tab, ".tray span") == "0 0 0 0 0 0"
+}
+
+test "a blank face has no pip to give, and a pip that's in the hand at a pour goes back" {
+  tab = open_game()
+  tab.click("Plan it first")
+  tab.click("Face 1, 1 pip")
+  tab.click("Face 2, 2 pips")
+  expect tab.is_disabled("Face 1, 0 pips")
+  tab.click("Face 6, 6 pips")
+  expect not tab.is_disabled("Face 1, 0 pips") and tab.count(css(".tray .lit")) == 1
+  tab.press("space")
+  expect tab.is_disabled("Hint")
+  tab.press("escape")
+  expect text_of(tab, ".tray span") == "0 3 3 4 5 6" and tab.count(css(".tray .lit")) == 0
+  tab.click("Drop the plan")
+  expect text_of(tab, ".totals dd") == "0 0 0 0 0 0"
+}
+
+test "after a miss, the hints mend that die a pip at a time" {
+  tab = open_game()
+  pour(tab, [2, 2, 2, 2, 6])
+  expect text_of(tab, ".coach") == "That was 2 pips away from a die that works."
+  tab.click("Hint")
+  expect text_of(tab, ".coach") == "A pip moved from face 5 to face 4. That leaves 1 pip to move."
+  expect text_of(tab, ".tray span") == "2 2 2 3 5 7"
+  tab.click("Hint")
+  expect text_of(tab, ".coach") == "This plan works. Now pour it!"
+}
+
+test "a pour shows the pips that its plan still wants, and where to cut" {
+  tab = open_game()
+  tab.click("Plan it first")
+  tab.press("space")
+  let_pips_land(tab, 1)
+  expect tab.count(css(".cut")) == 2
+  tab.press("space")
+  let_pips_land(tab, 1)
+  expect tab.count(css(".side.up .pip")) == 1 and tab.count(css(".side.up .socket")) == 1
+  expect tab.count(css(".bead.cue")) == 4
+}
+
+test "Space works a button that was reached by keyboard, and doesn't pour" {
+  tab = open_game()
+  tab.press_in("Plan it first", "space")
+  wait(3s)
+  expect pips_left(tab) == 21 and text_of(tab, ".tray span") == "1 2 3 4 5 6"
+}
