@@ -12,7 +12,8 @@ pub fn advice(challenge: Challenge) -> Text {
       "Tap or press Space to pour, then again for each new face. The sixth gets the rest."
     (:ready, some(plan)) => about_plan(challenge, plan)
     (_, none) => "Each press turns up a new face. A pip counts when it lands."
-    (_, some(_)) => "Press as each red line meets the die. To leave a face blank, press once more."
+    (_, some(_)) =>
+      "Press as each red line reaches the pointers. At ×2, press twice to leave a blank."
   }
 }
 

@@ -7,8 +7,9 @@
 .gate { transform-origin: 19px 197px; transition: rotate 0.2s }
 .gate.open { rotate: -115deg }
 .bead { fill: var(--ink) }
-.cue { fill: #d22c3c }
-.cut { stroke: #d22c3c; stroke-width: 5; stroke-linecap: round }
+.cue, .pointers { fill: #d22c3c }
+.cut text { fill: #d22c3c; font-size: 26px; font-weight: 700 }
+.cut path { stroke: #d22c3c; stroke-width: 5; stroke-linecap: round }
 .glint { fill: #ffffff8c; stroke: none }
 
 .shadow { fill: #5b42182e }

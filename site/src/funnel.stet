@@ -47,11 +47,15 @@ pub view Funnel(stream: Stream, plan: Die?) {
 view Beads(stream: Stream, plan: Die?) {
   live cued: List<Int> = plan.map(die => cues(die, stream.pour)) else []
 
+  if plan is not none and stream.pour.can_turn() {
+    <path class="pointers" d="M -112 {landing_y} l -20 -11 v 22 Z m 224 0 l 20 -11 v 22 Z"/>
+  }
+
   // A cut falls halfway between two pips, where a press has the most room to be early or late.
-  for pip in 0..pip_total if @cued.has(pip) {
+  for pip in -1..pip_total if @cued.has(pip) {
     wait = F64(pip) + 0.5 - stream.beats
     if -F64(beats_to_fall) < wait < 0.0 {
-      <path class="cut" d="M -30 {bead_position(wait).1} h 60"/>
+      <Cut y={bead_position(wait).1} presses={@cued.count(cue => cue == pip)}/>
     }
   }
 
@@ -62,6 +66,16 @@ view Beads(stream: Stream, plan: Die?) {
       <circle class="glint" cx="-4" cy="-4" r="2.8"/>
     </g>
   }
+}
+
+// A line that widens as it falls, until it reaches from one pointer to the other.
+view Cut(y: F64, presses: Int) {
+  live reach = max(14.0, 110.0 - (landing_y - y) * 0.7)
+
+  <g class="cut" transform="translate(0 {y})">
+    <path d="M {-@reach} 0 H {@reach}"/>
+    if presses > 1 { <text x={-@reach - 26.0} y="8">"×{presses}"</text> }
+  </g>
 }
 
 // Where a pip is, given how many beats it has to wait at the throat. A falling pip's wait is

@@ -45,13 +45,14 @@ pub fn hint(challenge: Challenge, plan: Die) -> Move? {
 }
 
 // The pips, counted from 0, after which to press in order to follow the plan. They're counted on
-// from the start of the face that's up, so that one slip doesn't spoil the faces after it.
+// from the start of the face that's up, so that one slip doesn't spoil the faces after it. A blank
+// face repeats the cue before it, or has the cue -1 if no pip comes before it.
 pub fn cues(plan: Die, pour: Pour) -> List<Int> {
   var found = List<Int>()
   var landed = pour.pips_landed() - pour.faces[pour.face_up]
   for pips in plan.faces[pour.face_up..face_count - 1] {
     landed += pips
-    if 0 < landed < pip_total { found.push(landed - 1) }
+    if landed < pip_total { found.push(landed - 1) }
   }
 
   found

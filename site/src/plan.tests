@@ -30,4 +30,4 @@ test "the cues mark the last pip of each face but the sixth, and shift after a s
   expect cues(ordinary, pour) == [3, 6, 10, 15]
 }
 
-expect cues(Die { faces: [0, 7, 0, 14, 0, 0] }, Pour()) == [6, 6]
+expect cues(Die { faces: [0, 7, 0, 14, 0, 0] }, Pour()) == [-1, 6, 6]

@@ -60,6 +60,19 @@ test "a pour shows the pips that its plan still wants, and where to cut" {
   expect tab.count(css(".bead.cue")) == 4
 }
 
+test "a blank face has a cut of its own, or doubles the one before it" {
+  tab = open_game()
+  tab.click("Plan it first")
+  for from in ["Face 1, 1 pip", "Face 2, 2 pips", "Face 2, 1 pip"] {
+    tab.click(from)
+    tab.click(css(".tray li:last-child button"))
+  }
+
+  tab.press("space")
+  wait(500ms)
+  expect tab.texts(css(".cut")) == ["×2"]
+}
+
 test "Space works a button that was reached by keyboard, and doesn't pour" {
   tab = open_game()
   tab.press_in("Plan it first", "space")
