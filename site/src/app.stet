@@ -1,14 +1,17 @@
 // The page's frame, and its keys.
+import widgets/dialog
 import ./bench { Bench }
 import ./brief { Brief }
 import ./circle { Challenge, full_circle }
 import ./game
 import ./goals { Goals }
+import ./masthead { Masthead }
 import ./ring { Ring }
+import ./scorecard { Scorecard }
 
 view Page() {
   <div class="table-top dark" on.keydown={hear_key(event)} on.click={return_focus(event)}>
-    <header class="masthead"><h1>"Pour Your Own Dice"</h1></header>
+    <Masthead/>
     if game.standing is :playing(challenge) {
       <main class="workshop">
         <Brief challenge={challenge}/>
@@ -17,6 +20,7 @@ view Page() {
         <CircleSoFar challenge={challenge}/>
       </main>
     }
+    <dialog.ConfirmDialog/>
   </div>
 }
 
@@ -28,6 +32,7 @@ view CircleSoFar(challenge: Challenge) {
       pieces={game.closed_circle?.pieces else challenge.chain}
       missing={if game.closed_circle is none { challenge.new_color() } else { none }}
     />
+    <Scorecard/>
   </section>
 }
 

@@ -52,7 +52,7 @@ view PourButton() {
 
 view Aids(challenge: Challenge) {
   <div class="aids">
-    if game.phase == :pouring {
+    if game.is_pouring {
       <button on.click={game.abandon_pour()}><Icon name={icons.undo_2}/>"Stop pouring"</button>
     } else if game.phase == :ready and sketch.planned is not none {
       <button on.click={sketch.clear()}><Icon name={icons.eraser}/>"Drop the plan"</button>

@@ -2,18 +2,20 @@
 import ./circle { Challenge, Circle }
 import ./die { Die, Pips, ordinary }
 import ./ladder
+import ./saves
 import ./sketch
-import ./stream { Pace, Stream }
+import ./stream { Stream }
 
 // A press that just misses the last pip mustn't sweep the result away, so a die first has to set.
 const time_to_set = 700ms
 
 pub type Phase = ready | pouring | setting | judged
 
-pub var standing = ladder.replay(ladder.first_rivals)
+pub var standing = ladder.replay(saves.progress.history)
 pub var phase = Phase.ready
 pub var stream = Stream(0.0)
 
+pub live is_pouring = @phase == :pouring
 pub live poured = @stream.pour.finished_die()
 pub live closed_circle = circle_closed_by(@poured)
 
@@ -23,8 +25,11 @@ pub live faces_on_show: List<Pips> = match (@phase, sketch.planned) {
   else => @stream.pour.faces_so_far()
 }
 
-pub live can_plan = @phase != :pouring and @closed_circle is none
+pub live can_plan = not @is_pouring and @closed_circle is none
 pub live has_working_plan = circle_closed_by(sketch.planned) is not none
+
+pub live has_circle_to_lose =
+  @standing is :playing(challenge) and (challenge.chain.size > 2 or @closed_circle is not none)
 
 fn circle_closed_by(die: Die?) -> Circle? {
   :playing(challenge) = @standing else return none
@@ -43,9 +48,10 @@ pub fn press() {
 }
 
 fn start_pour(challenge: Challenge) {
-  @stream = Stream(Pace.steady.pips_per_second(challenge.circle_size()))
+  @stream = Stream(saves.settings.pace.pips_per_second(challenge.circle_size()))
   @phase = :pouring
   sketch.let_go()
+  saves.count_pour()
   run_stream()
 }
 
@@ -61,6 +67,7 @@ action run_stream() {
     last_frame = now
   }
 
+  if @closed_circle is some(circle) { saves.keep(circle) }
   @phase = :setting
   await sleep(time_to_set)
   @phase = :judged
@@ -68,11 +75,10 @@ action run_stream() {
 
 fn move_on() {
   if @closed_circle is some(circle) {
-    @standing = ladder.standing_after(circle)
-    sketch.clear()
+    take_up(ladder.standing_after(circle))
+  } else {
+    refill_funnel()
   }
-
-  refill_funnel()
 }
 
 // After a miss, a new plan begins as the die that missed.
@@ -84,10 +90,31 @@ pub fn begin_plan() {
 pub fn take_hint(challenge: Challenge) {
   begin_plan()
   sketch.follow_hint(challenge)
+  saves.count_hint()
 }
 
 pub fn abandon_pour() {
-  if @phase == :pouring { refill_funnel() }
+  if @is_pouring { refill_funnel() }
+}
+
+pub fn begin_anew() {
+  rivals = ladder.random_rivals(Random.below(1_000_000))
+  saves.begin_game(rivals)
+  take_up(ladder.replay(rivals))
+}
+
+// A tab that had fallen behind would otherwise save a shorter circle over a longer one.
+task follow_other_tabs {
+  restart on saves.outside_changes
+
+  saved = ladder.replay(saves.progress.history)
+  if saved != @standing { take_up(saved) }
+}
+
+fn take_up(next: ladder.Standing) {
+  @standing = next
+  sketch.clear()
+  refill_funnel()
 }
 
 fn refill_funnel() {

@@ -1,4 +1,5 @@
 // What the page tests share: a player who pours by watching the funnel.
+import json
 import test_tabs { BrowserTab, css, open_tab, wait }
 
 pub fn open_game() -> BrowserTab {
@@ -28,4 +29,18 @@ pub fn pour(tab: BrowserTab, faces: [Int; 5]) {
 
   let_pips_land(tab, pips_left(tab))
   wait(1s)
+}
+
+// The dice of one whole game, in the order that they're made.
+const whole_game: [[Int; 6]; 12] = [
+  [2, 2, 2, 3, 6, 6], [1, 1, 4, 5, 5, 5], [3, 3, 3, 4, 4, 4], [2, 2, 2, 5, 5, 5],
+  [3, 3, 3, 3, 4, 5], [2, 3, 4, 4, 4, 4], [2, 2, 4, 4, 4, 5], [2, 2, 3, 4, 5, 5],
+  [2, 2, 2, 2, 5, 8], [0, 2, 2, 5, 6, 6], [0, 3, 3, 5, 5, 5], [1, 4, 4, 4, 4, 4],
+]
+
+pub fn resume_game(dice: Int) -> BrowserTab {
+  history = whole_game[..dice].map(faces => "\{\"faces\": {json.encode(faces)}}").join(",")
+  tab = open_game()
+  tab.store(:local, "progress", "\{\"history\": [{history}]}")
+  tab
 }

@@ -36,7 +36,7 @@ view PouredFaces() {
 
   <ol class="tray" aria-label="Pips on each face">
     for face, pips in @pour.faces key face {
-      <li class.lit={game.phase == :pouring and face == @pour.face_up}>
+      <li class.lit={game.is_pouring and face == @pour.face_up}>
         <div class.unpoured={face >= game.faces_on_show.size}>
           <FaceTile pips={pips} planned={sketch.pips_on(face)}/>
         </div>

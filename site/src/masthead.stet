@@ -1,0 +1,43 @@
+// The title and the settings.
+import icons { Icon }
+import widgets/dialog
+import ./game
+import ./saves
+import ./stream { Pace }
+
+pub view Masthead() {
+  <header class="masthead">
+    <h1>"Pour Your Own Dice"</h1>
+    <div class="segmented" role="group" aria-label="Pace">
+      for pace in Pace.all {
+        <button
+          aria-pressed={pace == saves.settings.pace}
+          disabled={game.is_pouring}
+          on.click={saves.set_pace(pace)}
+        >
+          {pace.title}
+        </button>
+      }
+    </div>
+    <button class="ghost" disabled={game.is_pouring} on.click={ask_for_new_game()}>
+      <Icon name={icons.rotate_ccw}/><span>"New game"</span>
+    </button>
+  </header>
+}
+
+action ask_for_new_game() {
+  skip if running
+
+  detail = "The dice that you’ve poured will be cleared away, and you’ll get two new rivals."
+  if game.has_circle_to_lose
+      and not await dialog.confirm(
+        "Give up this circle?",
+        detail: detail,
+        accept: "Give it up",
+        decline: "Keep it",
+      ) {
+    return
+  }
+
+  game.begin_anew()
+}

@@ -1,0 +1,77 @@
+import test_tabs { css, wait }
+import ./player { let_pips_land, open_game, pips_left, pour, resume_game, text_of }
+
+with test_tabs
+
+test "a circle is kept as soon as it closes, with the pours and hints that it took" {
+  tab = open_game()
+  expect text_of(tab, ".scorecard dd") == "0 0 –"
+  tab.click("Hint")
+  tab.press("space")
+  tab.click("Stop pouring")
+  pour(tab, [3, 3, 3, 4, 4])
+  tab.reload()
+  expect text_of(tab, ".seat b") == "Sky Honey Ruby Mint"
+  expect text_of(tab, ".scorecard dd") == "2 1 3"
+}
+
+// In 4.9 seconds these paces make 6, 9, 14 and 15 whole beats, and the first pip lands on the
+// third.
+test "the pace sets how fast the pips fall, and is kept" {
+  for (pace, dice, left) in [
+    ("Gentle", 2, 17), ("Steady", 2, 14), ("Steady", 7, 9), ("Brisk", 2, 8),
+  ] {
+    tab = resume_game(dice)
+    tab.click(pace)
+    tab.reload()
+    tab.press("space")
+    wait(4900ms)
+    expect pips_left(tab) == left
+    tab.close()
+  }
+}
+
+test "a new game asks before it clears a circle away, and keeps the record" {
+  tab = open_game()
+  pour(tab, [3, 3, 3, 4, 4])
+  tab.click("New game")
+  tab.click("Keep it")
+  expect tab.count(css(".vacant")) == 0
+  tab.click("New game")
+  tab.click("Give it up")
+  expect text_of(tab, ".vacant b") == "Honey" and text_of(tab, ".scorecard dd") == "0 0 3"
+
+  rivals = text_of(tab, ".seat span")
+  expect not rivals.starts_with("2 2 2 3 6 6 1 1 4 5 5 5")
+  tab.reload()
+  expect text_of(tab, ".seat span") == rivals
+}
+
+test "two tabs can pour at once, and both follow the one that closes the circle" {
+  (first, second) = (open_game(), open_game())
+  second.press("space")
+  let_pips_land(second, 1)
+  first.press("space")
+  first.press("escape")
+  expect pips_left(second) == 20
+
+  pour(first, [3, 3, 3, 4, 4])
+  expect text_of(first, ".brief h2") == "You’ve closed a circle of 3!"
+  expect text_of(second, ".vacant b") == "Mint" and pips_left(second) == 21
+  expect text_of(second, ".scorecard dd") == "3 0 3"
+}
+
+test "a saved die with too many pips never reaches the table" {
+  tab = open_game()
+  tab.store(:local, "progress", `{"history": [{"faces": [9,9,9,9,9,9]}, {"faces": [1,2,3,4,5,6]}]}`)
+  tab.reload()
+  expect text_of(tab, ".seat span") == "2 2 2 3 6 6 1 1 4 5 5 5 ? ? ? ? ? ?"
+}
+
+test "the game goes on when nothing can be saved" {
+  tab = open_game()
+  tab.set_storage_full(true)
+  pour(tab, [3, 3, 3, 4, 4])
+  tab.press("space")
+  expect text_of(tab, ".vacant b") == "Mint"
+}
