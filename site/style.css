@@ -42,8 +42,12 @@ h2, h3 { font-family: var(--font-heading) }
 .panel { padding: 0.65rem 0.9rem; border: 1px solid #ffffff14; border-radius: 1rem; background: #061a1999 }
 .panel h3 { margin: 0; font-size: 1.05rem }
 
-.circle-so-far { grid-area: ring; display: grid; grid-template-rows: auto auto 1fr auto; align-items: center; gap: 0.6rem }
+.circle-so-far { grid-area: ring; display: grid; grid-template-rows: auto auto 1fr auto auto; align-items: center; gap: 0.6rem }
 .circle-so-far > p { margin: 0; color: var(--faint) }
+
+.tip { text-align: center }
+
+dialog { border: 1px solid #ffffff24; background: var(--felt); color: var(--cream) }
 
 /* An element takes a die's color from one of these classes. */
 .color-ruby { --die: #ff7070 }

@@ -3,6 +3,7 @@ import widgets/dialog
 import ./bench { Bench }
 import ./brief { Brief }
 import ./circle { Challenge, full_circle }
+import ./duel { Duel, Link }
 import ./game
 import ./goals { Goals }
 import ./masthead { Masthead }
@@ -25,15 +26,33 @@ view Page() {
 }
 
 view CircleSoFar(challenge: Challenge) {
+  var chosen: Link? = none
+
   <section class="circle-so-far panel">
     <h3>"Your circle"</h3>
     <p>"Each die beats the one that it points to. Can you get to {full_circle}?"</p>
     <Ring
       pieces={game.closed_circle?.pieces else challenge.chain}
+      is_locked={game.is_pouring}
+      on.choose={@chosen = value}
       missing={if game.closed_circle is none { challenge.new_color() } else { none }}
     />
+    <p class="tip">"Choose a die to roll it against the one that beats it."</p>
     <Scorecard/>
   </section>
+  if @chosen is some(link) {
+    <dialog.Dialog aria-label="Two dice from the circle" on.close={@chosen = none}>
+      <Duel link={link}/>
+      <button
+        on.click={
+          @chosen = none
+          return_focus(event)
+        }
+      >
+        "Back to the funnel"
+      </button>
+    </dialog.Dialog>
+  }
 }
 
 // Someone who has clicked Hint and then presses Space means to pour, and not to get another hint.

@@ -38,9 +38,11 @@ svg { display: block; width: 100%; overflow: visible; animation: fade-in 0.9s }
   font-weight: 700;
   line-height: 1;
   transform: rotate(var(--angle)) translateY(calc(var(--reach) * -1cqw)) rotate(calc(-1 * var(--angle)));
-  transition: all 0.6s, scale 0.15s;
+  transition: all 0.6s, filter 0.15s;
 }
 
+.seat:disabled { opacity: 1; cursor: default }
+.seat:enabled:hover { filter: brightness(1.12) }
 .seat > * { display: grid; place-content: center; min-width: 0; min-height: 0 }
 .seat b { grid-column: 1 / -1; font-family: var(--font-heading); font-size: 0.9em }
 .seat span { border-radius: 25%; background: #ffffff70 }

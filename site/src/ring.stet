@@ -1,6 +1,7 @@
 // The circle of dice, with an arrow from each die to the one that it beats.
 import math { tau }
 import ./die { face_count, tally }
+import ./duel { Link }
 import ./piece { Color, Piece }
 
 // Sizes are in hundredths of the picture's width, and angles are in degrees clockwise from the top.
@@ -29,7 +30,7 @@ fn point_at(angle: F64, radius: F64) -> Text {
 
 // If `missing` is a color, the circle is open, and has an empty seat for that die after the last
 // one.
-pub view Ring(pieces: [Piece], missing: Color?) {
+pub view Ring(pieces: [Piece], missing: Color? = none, is_locked: Bool = false, on.choose: Link) {
   live seating = Seating(pieces, pieces.size + (if missing is none { 0 } else { 1 }))
 
   <div
@@ -51,10 +52,13 @@ pub view Ring(pieces: [Piece], missing: Color?) {
     </svg>
     <p class="hub"><span>"circle of "</span><b>{@seating.count}</b></p>
     for seat, piece in pieces {
-      <div class="seat color-{piece.color.name}" style.--angle="{@seating.angle(seat)}deg">
-        <b>{piece.name()}</b>
-        for face, pips in piece.die.sorted().faces key face { <span>{pips}</span> }
-      </div>
+      <Seat
+        piece={piece}
+        beaten_by={pieces.get((seat - 1).floor_mod(@seating.count))}
+        angle={@seating.angle(seat)}
+        is_locked={is_locked}
+        on.choose={on.choose(value)}
+      />
     }
     if missing is some(color) {
       <div class="seat vacant color-{color.name}" style.--angle="{@seating.angle(pieces.size)}deg">
@@ -63,6 +67,21 @@ pub view Ring(pieces: [Piece], missing: Color?) {
       </div>
     }
   </div>
+}
+
+view Seat(piece: Piece, beaten_by: Piece?, angle: F64, is_locked: Bool, on.choose: Link) {
+  live die = piece.die.sorted()
+
+  <button
+    class="seat color-{piece.color.name}"
+    style.--angle="{angle}deg"
+    aria-label="{piece.name()}: {@die.spelled()}"
+    disabled={is_locked or beaten_by is none}
+    on.click={if beaten_by is some(winner) { on.choose(Link { winner, loser: piece }) }}
+  >
+    <b>{piece.name()}</b>
+    for face, pips in @die.faces key face { <span>{pips}</span> }
+  </button>
 }
 
 view Arrow(seating: Seating, seat: Int, winner: Piece?, loser: Piece?) {

@@ -1,0 +1,13 @@
+.duel { display: grid; gap: 0.75rem }
+.duel h3 { margin: 0; font-size: 1.3rem; text-align: center }
+
+.rolls { display: flex; align-items: center; justify-content: space-around; padding-top: 1rem; border-top: 1px solid #ffffff14 }
+.roller { display: grid; gap: 0.2rem; width: 3.5rem; color: var(--die); font-size: 1.15rem; font-variant-numeric: tabular-nums; text-align: center }
+
+figure { margin: 0 }
+figcaption { color: var(--faint); font-variant-numeric: tabular-nums; text-align: center }
+.chart { display: block; width: 100%; overflow: visible }
+.chart text { fill: var(--faint); font-size: 10px; dominant-baseline: central }
+.level { stroke: #ffffff33 }
+.expected { stroke: var(--cream); stroke-dasharray: 3 3 }
+polyline { fill: none; stroke: var(--die); stroke-width: 2; stroke-linejoin: round }
