@@ -4,6 +4,7 @@ import ./bench { Bench }
 import ./brief { Brief }
 import ./circle { Challenge, full_circle }
 import ./duel { Duel, Link }
+import ./finale { Finale }
 import ./game
 import ./goals { Goals }
 import ./masthead { Masthead }
@@ -13,16 +14,21 @@ import ./scorecard { Scorecard }
 view Page() {
   <div class="table-top dark" on.keydown={hear_key(event)} on.click={return_focus(event)}>
     <Masthead/>
-    if game.standing is :playing(challenge) {
-      <main class="workshop">
-        <Brief challenge={challenge}/>
-        <Bench challenge={challenge}/>
-        <Goals challenge={challenge}/>
-        <CircleSoFar challenge={challenge}/>
-      </main>
+    match game.standing {
+      :playing(challenge) => <Workshop challenge={challenge}/>
+      :finished(circle) => <Finale circle={circle} key={circle}/>
     }
     <dialog.ConfirmDialog/>
   </div>
+}
+
+view Workshop(challenge: Challenge) {
+  <main class="workshop">
+    <Brief challenge={challenge}/>
+    <Bench challenge={challenge}/>
+    <Goals challenge={challenge}/>
+    <CircleSoFar challenge={challenge}/>
+  </main>
 }
 
 view CircleSoFar(challenge: Challenge) {

@@ -45,6 +45,7 @@ view PourButton() {
       :pouring => "The sixth face gets the rest"
       :setting => "Setting…"
       :judged if game.closed_circle is none => "Try again"
+      :judged if game.next_standing is some(:finished(_)) => "See the whole circle"
       :judged => "Widen the circle"
     }
   </button>

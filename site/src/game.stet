@@ -28,8 +28,12 @@ pub live faces_on_show: List<Pips> = match (@phase, sketch.planned) {
 pub live can_plan = not @is_pouring and @closed_circle is none
 pub live has_working_plan = circle_closed_by(sketch.planned) is not none
 
-pub live has_circle_to_lose =
-  @standing is :playing(challenge) and (challenge.chain.size > 2 or @closed_circle is not none)
+pub live next_standing = @closed_circle.map(circle => ladder.standing_after(circle))
+
+pub live has_circle_to_lose = match @standing {
+  :playing(challenge) => challenge.chain.size > 2 or @closed_circle is not none
+  :finished(_) => true
+}
 
 fn circle_closed_by(die: Die?) -> Circle? {
   :playing(challenge) = @standing else return none
@@ -74,11 +78,7 @@ action run_stream() {
 }
 
 fn move_on() {
-  if @closed_circle is some(circle) {
-    take_up(ladder.standing_after(circle))
-  } else {
-    refill_funnel()
-  }
+  if @next_standing is some(next) { take_up(next) } else { refill_funnel() }
 }
 
 // After a miss, a new plan begins as the die that missed.

@@ -1,0 +1,14 @@
+.finale {
+  --grid-width: 12rem;
+  display: grid;
+  grid-template: "brief brief" "ring duel" / minmax(0, max(26rem, 100dvh - 11.5rem)) 25rem;
+  align-items: center;
+  justify-content: center;
+  gap: 0.75rem 3rem;
+}
+
+.panel { display: grid; gap: 0.75rem; padding: 1rem }
+
+@media (width < 56rem) {
+  .finale { grid-template: "brief" "ring" "duel" / minmax(0, 32rem) }
+}

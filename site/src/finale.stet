@@ -1,0 +1,26 @@
+// The end of a game, with the whole circle laid out to try on a friend.
+import ./circle { Circle, full_circle }
+import ./duel { Duel, Link }
+import ./game
+import ./ring { Ring }
+import ./scorecard { Scorecard }
+
+pub view Finale(circle: Circle) {
+  var chosen = Link { winner: circle.pieces[circle.pieces.size - 1], loser: circle.pieces[0] }
+
+  <main class="finale">
+    <div class="brief" role="status">
+      <h2>"{circle.pieces.size} dice, and none of them is the best"</h2>
+      <p>
+        if circle.pieces.size < full_circle { "No other die fits anywhere in this circle. " }
+        "Let a friend choose any die. You have one that beats it."
+      </p>
+    </div>
+    <Ring pieces={circle.pieces} on.choose={@chosen = value}/>
+    <section class="panel">
+      <Duel link={@chosen}/>
+      <Scorecard/>
+      <button on.click={game.begin_anew()}>"Play again with new rivals"</button>
+    </section>
+  </main>
+}

@@ -1,0 +1,28 @@
+import test_tabs { css }
+import ./player { pour, resume_game, text_of }
+
+with test_tabs
+
+test "the twelfth die ends the game, and every die then has one that beats it" {
+  tab = resume_game(11)
+  pour(tab, [4, 4, 4, 4, 4])
+  tab.press_in("See the whole circle", "enter")
+  expect text_of(tab, ".brief h2") == "12 dice, and none of them is the best"
+  names = tab.texts(css(".seat b"))
+  expect names.join(" ") == "Ember Honey Lilac Ruby Toffee Jade Mint Cobalt Sky Rose Lime Pearl"
+  for at, name in names {
+    tab.click(css(".seat.color-{name.lower_ascii()}"))
+    expect text_of(tab, ".duel h3") == "Take {name}, and {names[(at + 11) % 12]} beats it"
+  }
+}
+
+test "a finished circle stays until the player gives it up" {
+  tab = resume_game(12)
+  tab.press("space")
+  tab.click("New game")
+  tab.click("Keep it")
+  tab.reload()
+  expect tab.count(css(".seat")) == 12
+  tab.click("Play again with new rivals")
+  expect text_of(tab, ".seat b") == "Ruby Sky Honey"
+}
