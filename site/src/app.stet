@@ -8,11 +8,12 @@ import ./finale { Finale }
 import ./game
 import ./goals { Goals }
 import ./masthead { Masthead }
+import ./presses
 import ./ring { Ring }
 import ./scorecard { Scorecard }
 
 view Page() {
-  <div class="table-top dark" on.keydown={hear_key(event)} on.click={return_focus(event)}>
+  <div class="table-top dark" on.keydown={hear_key(event)}>
     <Masthead/>
     match game.standing {
       :playing(challenge) => <Workshop challenge={challenge}/>
@@ -52,7 +53,7 @@ view CircleSoFar(challenge: Challenge) {
       <button
         on.click={
           @chosen = none
-          return_focus(event)
+          presses.return_focus(event)
         }
       >
         "Back to the funnel"
@@ -61,15 +62,10 @@ view CircleSoFar(challenge: Challenge) {
   }
 }
 
-// Someone who has clicked Hint and then presses Space means to pour, and not to get another hint.
-fn return_focus(event: PointerEvent) {
-  if event.click_count > 0 and not event.touch { Window.focus("pour") }
-}
-
 // Space belongs to whichever control has the focus, and otherwise to the pour.
 fn hear_key(event: KeyEvent) {
   match event.key {
-    " " if event.target_is_self => bench.press_by_key(event)
+    " " if event.target_is_self => presses.key_down(event)
     "Escape" => game.abandon_pour()
     else => return
   }

@@ -4,12 +4,21 @@ import ./circle { Challenge }
 import ./coach
 import ./funnel { Funnel }
 import ./game
+import ./presses
 import ./sketch
 import ./tray { Tray }
 
 pub view Bench(challenge: Challenge) {
-  <section class="bench color-{challenge.new_color().name}" aria-label="Your die">
-    <div class="alcove" on.pointerdown={press_by_pointer(event)}>
+  <section
+    class="bench color-{challenge.new_color().name}"
+    aria-label="Your die"
+    on.click={presses.return_focus(event)}
+  >
+    <div
+      class="alcove"
+      on.pointerdown={presses.pointer_down(event)}
+      on.click={presses.click(event)}
+    >
       <Funnel stream={game.stream} plan={sketch.planned}/>
     </div>
     <Tray/>
@@ -19,25 +28,14 @@ pub view Bench(challenge: Challenge) {
   </section>
 }
 
-fn press_by_pointer(event: PointerEvent) {
-  if event.button == 0 { game.press() }
-}
-
-pub fn press_by_key(event: KeyEvent) {
-  event.prevent_default()
-  if not event.repeat { game.press() }
-}
-
-// Timing is the game, so this acts as it goes down, and doesn't wait for a click. Only assistive
-// technology sends a click that has no count.
 view PourButton() {
   <button
     id="pour"
     class="pour-button"
-    on.pointerdown={press_by_pointer(event)}
-    on.keydown={if event.key is " " | "Enter" { press_by_key(event) }}
+    on.pointerdown={presses.pointer_down(event)}
+    on.keydown={if event.key is " " | "Enter" { presses.key_down(event) }}
     on.keyup={if event.key == " " { event.prevent_default() }}
-    on.click={if event.click_count == 0 { game.press() }}
+    on.click={presses.click(event)}
   >
     match game.phase {
       :ready => "Pour"

@@ -34,7 +34,7 @@ test "a press that just misses the last pip leaves the die on the bench" {
   tab.press("space")
   wait(1s)
   expect text_of(tab, ".tray li") == "21 0 0 0 0 0"
-  tab.press_in("Try again", "enter")
+  tab.click("Try again")
   expect pips_left(tab) == 21
 }
 

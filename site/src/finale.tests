@@ -6,7 +6,7 @@ with test_tabs
 test "the twelfth die ends the game, and every die then has one that beats it" {
   tab = resume_game(11)
   pour(tab, [4, 4, 4, 4, 4])
-  tab.press_in("See the whole circle", "enter")
+  tab.click("See the whole circle")
   expect text_of(tab, ".brief h2") == "12 dice, and none of them is the best"
   names = tab.texts(css(".seat b"))
   expect names.join(" ") == "Ember Honey Lilac Ruby Toffee Jade Mint Cobalt Sky Rose Lime Pearl"

@@ -46,7 +46,7 @@ test "meeting half the challenge isn't enough, and the same challenge comes back
   pour(tab, [1, 1, 1, 1, 1])
   expect text_of(tab, ".stamp") == "No Yes"
   expect text_of(tab, ".brief h2") == "That one doesn’t close the circle."
-  tab.press_in("Try again", "enter")
+  tab.click("Try again")
   expect text_of(tab, ".brief h2") == "Pour a die that beats Ruby and loses to Sky"
   expect text_of(tab, ".brief p") == "46 of the 331 possible dice would close this circle."
 }

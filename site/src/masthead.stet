@@ -2,11 +2,12 @@
 import icons { Icon }
 import widgets/dialog
 import ./game
+import ./presses
 import ./saves
 import ./stream { Pace }
 
 pub view Masthead() {
-  <header class="masthead">
+  <header class="masthead" on.click={presses.return_focus(event)}>
     <h1>"Pour Your Own Dice"</h1>
     <div class="segmented" role="group" aria-label="Pace">
       for pace in Pace.all {
@@ -40,4 +41,5 @@ action ask_for_new_game() {
   }
 
   game.begin_anew()
+  Window.focus("pour")
 }

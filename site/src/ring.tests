@@ -17,7 +17,7 @@ test "the circle has an empty seat until the right die is poured, and then opens
   expect text_of(tab, ".seat > *") == "Ruby 2 2 2 3 6 6 Sky 1 1 4 5 5 5 Honey 3 3 3 4 4 4"
   expect text_of(tab, ".arrow text") == "20–16 21–12 21–12" and text_of(tab, ".hub b") == "3"
 
-  tab.press_in("Widen the circle", "enter")
+  tab.click("Widen the circle")
   expect text_of(tab, ".seat b") == "Sky Honey Ruby Mint" and text_of(tab, ".hub b") == "4"
   expect text_of(tab, ".arrow text") == "21–12 21–12"
   expect text_of(tab, ".brief h2") == "Pour a die that beats Sky and loses to Ruby"

@@ -47,6 +47,14 @@ test "a new game asks before it clears a circle away, and keeps the record" {
   expect text_of(tab, ".seat span") == rivals
 }
 
+test "Space pours once a new game has been agreed to" {
+  tab = resume_game(4)
+  tab.click("New game")
+  tab.click("Give it up")
+  tab.press("space")
+  expect text_of(tab, "#pour") == "Turn the die"
+}
+
 test "two tabs can pour at once, and both follow the one that closes the circle" {
   (first, second) = (open_game(), open_game())
   second.press("space")

@@ -17,7 +17,7 @@ test "a plan is tried out in the grids, and closes nothing until it's poured" {
   // Space pours, though a face was the last thing clicked.
   pour(tab, [1, 3, 3, 4, 5])
   expect text_of(tab, ".tray span") == "1 of 1 3 of 3 3 of 3 4 of 4 5 of 5 5 of 5"
-  tab.press_in("Widen the circle", "enter")
+  tab.click("Widen the circle")
   expect text_of(tab, ".tray span") == "0 0 0 0 0 0"
 }
 
