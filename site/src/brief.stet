@@ -26,7 +26,7 @@ view Verdict(challenge: Challenge, die: Die) {
   <h2>
     if game.closed_circle is some(circle) {
       "You’ve closed a circle of {circle.pieces.size}!"
-    } else if challenge.chain.first_where(piece => piece.die.is_twin_of(die)) is some(twin) {
+    } else if challenge.twin_of(die) is some(twin) {
       "That’s " <Name color={twin.color}/> " again. The circle needs a new die."
     } else {
       "That one doesn’t close the circle."

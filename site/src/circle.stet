@@ -56,6 +56,10 @@ pub fn Challenge.circle_size(self) -> Int { @chain.size + 1 }
 
 pub fn Challenge.new_color(self) -> Color { Color.all[@chain.size] }
 
+pub fn Challenge.twin_of(self, die: Die) -> Piece? {
+  @chain.first_where(piece => piece.die.is_twin_of(die))
+}
+
 // Returns none if this die doesn't meet the challenge.
 pub fn Challenge.close_with(self, die: Die) -> Circle? {
   spec is_new = every piece in @chain { not piece.die.is_twin_of(die) }

@@ -28,6 +28,10 @@ fn after_pour(challenge: Challenge, die: Die) -> Text {
 fn about_plan(challenge: Challenge, plan: Die) -> Text {
   if sketch.lifted is not none { return "Now choose the face to put that pip on." }
   if game.has_working_plan { return "This plan works. Now pour it!" }
+  if challenge.twin_of(plan) is some(twin) {
+    return "That’s {twin.name()} again, and the circle needs a new die."
+  }
+
   move =
     sketch.hinted else return "To move a pip, choose its face and then another. Watch the grids."
   "A pip moved from face {move.from + 1} to face {move.to + 1}. That leaves {distance(challenge, plan)} to move."

@@ -1,5 +1,5 @@
 import test_tabs { BrowserTab, css }
-import ./player { let_pips_land, open_game, pour, text_of }
+import ./player { let_pips_land, open_game, pour, resume_game, text_of }
 
 with test_tabs
 
@@ -49,4 +49,12 @@ test "meeting half the challenge isn't enough, and the same challenge comes back
   tab.click("Try again")
   expect text_of(tab, ".brief h2") == "Pour a die that beats Ruby and loses to Sky"
   expect text_of(tab, ".brief p") == "46 of the 331 possible dice would close this circle."
+}
+
+test "a die that's already in the circle is named, when it's poured and when it's planned" {
+  tab = resume_game(3)
+  pour(tab, [4, 3, 4, 3, 4])
+  expect text_of(tab, ".brief h2") == "That’s Honey again. The circle needs a new die."
+  tab.click("Plan it first")
+  expect text_of(tab, ".coach") == "That’s Honey again, and the circle needs a new die."
 }
