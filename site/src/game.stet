@@ -4,6 +4,7 @@ import ./die { Die, Pips, ordinary }
 import ./ladder
 import ./saves
 import ./sketch
+import ./sound
 import ./stream { Stream }
 
 // A press that just misses the last pip mustn't sweep the result away, so a die first has to set.
@@ -45,7 +46,7 @@ pub fn press() {
   :playing(challenge) = @standing else return
   match @phase {
     :ready => start_pour(challenge)
-    :pouring => @stream.turn()
+    :pouring => turn_die()
     :setting => return
     :judged => move_on()
   }
@@ -56,7 +57,13 @@ fn start_pour(challenge: Challenge) {
   @phase = :pouring
   sketch.let_go()
   saves.count_pour()
+  sound.knock()
   run_stream()
+}
+
+fn turn_die() {
+  if @stream.pour.can_turn() { sound.knock() }
+  @stream.turn()
 }
 
 action run_stream() {
@@ -67,14 +74,30 @@ action run_stream() {
     now = await Window.next_frame()
 
     // A hidden tab gets no frames, so a long gap counts as a short one and the pour waits.
-    @stream.advance(min(now - last_frame, 100.0) / 1000.0)
+    let_flow(min(now - last_frame, 100.0) / 1000.0)
     last_frame = now
   }
 
-  if @closed_circle is some(circle) { saves.keep(circle) }
+  finish_die()
   @phase = :setting
   await sleep(time_to_set)
   @phase = :judged
+}
+
+fn let_flow(seconds: F64) {
+  pips_before = @stream.pour.pips_left
+  @stream.advance(seconds)
+  pour = @stream.pour
+  if pour.pips_left < pips_before { sound.plink(pour.faces[pour.face_up]) }
+}
+
+fn finish_die() {
+  if @closed_circle is some(circle) {
+    saves.keep(circle)
+    sound.fanfare(circle.pieces.size)
+  } else {
+    sound.sigh()
+  }
 }
 
 fn move_on() {

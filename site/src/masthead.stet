@@ -20,6 +20,14 @@ pub view Masthead() {
         </button>
       }
     </div>
+    <button
+      class="ghost icon"
+      aria-label="Sound"
+      aria-pressed={saves.settings.has_sound}
+      on.click={saves.toggle_sound()}
+    >
+      <Icon name={if saves.settings.has_sound { icons.volume_2 } else { icons.volume_x }}/>
+    </button>
     <button class="ghost" disabled={game.is_pouring} on.click={ask_for_new_game()}>
       <Icon name={icons.rotate_ccw}/><span>"New game"</span>
     </button>

@@ -16,7 +16,7 @@ pub data Progress {
 
 Progress is Json
 
-pub data Settings { pace: Pace = :steady }
+pub data Settings { pace: Pace = :steady, has_sound: Bool = true }
 Settings is Json
 
 // This goes up whenever another tab saves its progress.
@@ -46,3 +46,5 @@ pub fn begin_game(rivals: [Die]) {
 }
 
 pub fn set_pace(pace: Pace) { @settings_slot.change(it => it.pace = pace) }
+
+pub fn toggle_sound() { @settings_slot.change(it => it.has_sound = not it.has_sound) }
