@@ -2,11 +2,14 @@
 import icons { Icon }
 import widgets/dialog
 import ./game
+import ./help { Help }
 import ./presses
 import ./saves
 import ./stream { Pace }
 
 pub view Masthead() {
+  var shows_help = false
+
   <header class="masthead" on.click={presses.return_focus(event)}>
     <h1>"Pour Your Own Dice"</h1>
     <div class="segmented" role="group" aria-label="Pace">
@@ -31,7 +34,11 @@ pub view Masthead() {
     <button class="ghost" disabled={game.is_pouring} on.click={ask_for_new_game()}>
       <Icon name={icons.rotate_ccw}/><span>"New game"</span>
     </button>
+    <button class="ghost" disabled={game.is_pouring} on.click={@shows_help = true}>
+      <Icon name={icons.book_open}/><span>"How to play"</span>
+    </button>
   </header>
+  if @shows_help { <Help on.close={@shows_help = false}/> }
 }
 
 action ask_for_new_game() {
