@@ -1,8 +1,10 @@
 .bench { grid-area: bench; display: grid; gap: 0.6rem; align-content: start }
 
 .alcove {
+  position: relative;
+  isolation: isolate;
   height: clamp(15rem, 100dvh - 25.5rem, 36rem);
-  overflow: hidden;
+  overflow: clip;
   border: 4px solid var(--brass);
   border-radius: 7rem 7rem 1rem 1rem;
   background:
@@ -14,6 +16,21 @@
   touch-action: manipulation;
   -webkit-tap-highlight-color: transparent;
 }
+
+.triumphant::before {
+  content: "";
+  position: absolute;
+  z-index: -1;
+  top: calc(72% - 30rem);
+  left: calc(50% - 30rem);
+  width: 60rem;
+  height: 60rem;
+  background: repeating-conic-gradient(var(--die) 0 10deg, transparent 0 20deg);
+  opacity: 0.4;
+  animation: spin 60s linear infinite;
+}
+
+@keyframes spin { to { rotate: 1turn } }
 
 .coach { min-height: 2.7em; margin: 0.25rem 0 0; line-height: 1.35; text-align: center; text-wrap: balance }
 .aids { display: grid; grid-template-columns: 1fr 1fr; gap: 0.5rem }

@@ -2,6 +2,7 @@
 import icons { Icon }
 import ./circle { Challenge }
 import ./coach
+import ./confetti { Confetti }
 import ./funnel { Funnel }
 import ./game
 import ./presses
@@ -16,10 +17,12 @@ pub view Bench(challenge: Challenge) {
   >
     <div
       class="alcove"
+      class.triumphant={game.closed_circle is not none}
       on.pointerdown={presses.pointer_down(event)}
       on.click={presses.click(event)}
     >
       <Funnel stream={game.stream} plan={sketch.planned}/>
+      if game.closed_circle is some(circle) { <Confetti circle={circle}/> }
     </div>
     <Tray/>
     <PourButton/>

@@ -16,6 +16,7 @@ test "the circle has an empty seat until the right die is poured, and then opens
   pour(tab, [4, 3, 4, 3, 4])
   expect text_of(tab, ".seat > *") == "Ruby 2 2 2 3 6 6 Sky 1 1 4 5 5 5 Honey 3 3 3 4 4 4"
   expect text_of(tab, ".arrow text") == "20–16 21–12 21–12" and text_of(tab, ".hub b") == "3"
+  expect tab.count(css(".confetti")) == 1
 
   tab.click("Widen the circle")
   expect text_of(tab, ".seat b") == "Sky Honey Ruby Mint" and text_of(tab, ".hub b") == "4"
@@ -26,5 +27,5 @@ test "the circle has an empty seat until the right die is poured, and then opens
 test "a die that fails takes no seat" {
   tab = open_game()
   pour(tab, [1, 1, 1, 1, 1])
-  expect text_of(tab, ".vacant b") == "Honey"
+  expect text_of(tab, ".vacant b") == "Honey" and tab.count(css(".confetti")) == 0
 }
