@@ -15,7 +15,7 @@
   --radius: 0.75rem;
 }
 
-body { background: var(--felt) }
+html, body { background: var(--felt) }
 h2, h3 { font-family: var(--font-heading) }
 
 .table-top {
@@ -25,14 +25,25 @@ h2, h3 { font-family: var(--font-heading) }
   color: var(--cream);
 }
 
+:where(.masthead .segmented, .aids button, .panel > button, dialog button:not(.primary)) {
+  background: #ffffff17;
+}
+
+:where(.aids button, .panel > button, dialog button:not(.primary)):enabled:hover {
+  background: #ffffff2b;
+}
+
+.masthead button { color: var(--cream) }
+.masthead .ghost:not(:hover) { background: none }
+
 .masthead, main { max-width: 84rem; margin-inline: auto }
 .masthead { display: flex; flex-wrap: wrap; align-items: center; gap: 0.25rem 0.5rem }
 .masthead h1 { margin: 0 auto 0 0; color: var(--brass); font-size: 1.2rem }
 
 .workshop {
   display: grid;
-  grid-template: "brief brief brief" "ring bench grids" / 1fr minmax(19rem, 24rem) 1fr;
-  gap: 0.75rem 2rem;
+  grid-template: "brief brief brief" "ring bench grids" / minmax(0, 1fr) minmax(19rem, 24rem) minmax(0, 1fr);
+  gap: 0.75rem clamp(1rem, 2vw, 2rem);
 }
 
 .brief { grid-area: brief; display: block; padding: 0.5rem 0; text-align: center; text-wrap: balance }
@@ -42,7 +53,15 @@ h2, h3 { font-family: var(--font-heading) }
 .panel { padding: 0.65rem 0.9rem; border: 1px solid #ffffff14; border-radius: 1rem; background: #061a1999 }
 .panel h3 { margin: 0; font-size: 1.05rem }
 
-.circle-so-far { grid-area: ring; display: grid; grid-template-rows: auto auto 1fr auto auto; align-items: center; gap: 0.6rem }
+.circle-so-far {
+  --ring-width: max(19rem, 100dvh - 21rem);
+  grid-area: ring;
+  display: grid;
+  grid-template-rows: auto auto 1fr auto auto;
+  align-items: center;
+  gap: 0.6rem;
+}
+
 .circle-so-far > p { margin: 0; color: var(--faint) }
 
 .tip { text-align: center }
@@ -81,8 +100,40 @@ dialog { border: 1px solid #ffffff24; background: var(--felt); color: var(--crea
 .socket { fill: none; stroke: var(--pip, var(--ink)); stroke-width: 0.04 }
 
 /* A new pip pops in, and the others slide over to make room. */
-.pip { fill: var(--pip, var(--ink)); transition: cx 0.12s, cy 0.12s, r 0.12s }
+.pip { fill: var(--pip, var(--ink)); transition: var(--pip-motion, cx 0.12s, cy 0.12s, r 0.12s) }
 @starting-style { .pip { r: 0 } }
+
+/* On a short window, the funnel gets the room. */
+@media (height < 47rem) {
+  .table-top { padding-block: 0.4rem 0.6rem }
+  .brief { padding: 0.3rem 0 0 }
+  .brief h2 { font-size: clamp(1.15rem, 2.6vw, 1.6rem) }
+  .brief p { margin: 0 }
+}
+
+@media (width < 64rem) {
+  .workshop {
+    grid-template: "brief brief" "bench grids" "ring ring" / repeat(2, minmax(0, 24rem));
+    justify-content: center;
+  }
+
+  .circle-so-far { --ring-width: 30rem }
+}
+
+@media (width < 44rem) {
+  .table-top { padding-inline: 0.75rem }
+  .workshop { grid-template: "brief" "bench" "grids" "ring" / minmax(0, 26rem); gap: 0.5rem }
+  .masthead { gap: 0 }
+  .masthead h1 { flex: 1; font-size: 0.8rem; line-height: 1.1 }
+  .masthead button { min-width: 0; width: auto; padding-inline: 0.45rem; font-size: 0.75rem }
+  .masthead .ghost { font-size: 0.9rem }
+  .masthead .ghost span { position: absolute; width: 1px; overflow: hidden; clip-path: inset(50%) }
+
+  /* The verdict takes the same room as the challenge, so the button stays under the thumb. */
+  .brief { display: grid; align-content: center; height: 4.6rem; padding: 0 }
+  .brief h2 { font-size: 1.15rem }
+  .brief p { margin: 0; font-size: 0.8rem; line-height: 1.3 }
+}
 
 @media (prefers-reduced-motion: reduce) {
   * { animation: none !important; transition: none !important }

@@ -48,3 +48,13 @@
 }
 
 .pour-button:active { translate: 0 4px; box-shadow: 0 1px 0 #a8925f }
+
+@media (height < 47rem), (width < 44rem) {
+  .bench { gap: 0.4rem }
+  .alcove { height: clamp(15rem, 100dvh - 21.8rem, 36rem) }
+  .pour-button { height: 2.9rem; font-size: 1.1rem }
+}
+
+@media (width < 44rem) {
+  .alcove { height: clamp(15rem, 100svh - 36rem, 24rem); border-radius: 5rem 5rem 1rem 1rem }
+}

@@ -21,5 +21,5 @@
 }
 
 text { fill: var(--ink); text-anchor: middle }
-.supply, .face-up { font: 700 40px var(--font-heading); font-variant-numeric: lining-nums }
-.caption { font-size: 15px; fill: #66573a }
+.supply, .face-up { font: 700 48px var(--font-heading); font-variant-numeric: lining-nums }
+.caption { font-size: 19px; fill: #66573a }

@@ -37,10 +37,10 @@ pub view Funnel(stream: Stream, plan: Die?) {
       rx="3"
     />
     <rect class="brass" x="-22" y="184" width="44" height="12" rx="4"/>
-    <text class="supply" x="-84" y="160">{@pour.pips_left}</text>
-    <text class="caption" x="-84" y="180">"to pour"</text>
-    <text class="face-up" x="84" y="160">{@pour.faces[@pour.face_up]}</text>
-    <text class="caption" x="84" y="180">"on face {@pour.face_up + 1}"</text>
+    <text class="supply" x="-104" y="160">{@pour.pips_left}</text>
+    <text class="caption" x="-104" y="184">"to pour"</text>
+    <text class="face-up" x="104" y="160">{@pour.faces[@pour.face_up]}</text>
+    <text class="caption" x="104" y="184">"on face {@pour.face_up + 1}"</text>
   </svg>
 }
 

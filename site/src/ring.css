@@ -1,4 +1,4 @@
-.ring { position: relative; width: 100%; aspect-ratio: 1; container-type: inline-size }
+.ring { position: relative; width: min(100%, var(--ring-width, 100%)); margin-inline: auto; aspect-ratio: 1; container-type: inline-size }
 svg { display: block; width: 100%; overflow: visible; animation: fade-in 0.9s }
 
 .arrow path { fill: none; stroke: var(--cream); stroke-width: 0.8; stroke-linecap: round; stroke-linejoin: round }
@@ -45,6 +45,7 @@ svg { display: block; width: 100%; overflow: visible; animation: fade-in 0.9s }
 .seat:enabled:hover { filter: brightness(1.12) }
 .seat > * { display: grid; place-content: center; min-width: 0; min-height: 0 }
 .seat b { grid-column: 1 / -1; font-family: var(--font-heading); font-size: 0.9em }
+.seat .two-digits { font-size: 0.8em; letter-spacing: -0.05em }
 .seat span { border-radius: 25%; background: #ffffff70 }
 
 .vacant { outline: 2px dashed var(--die); outline-offset: -2px; background: none; box-shadow: none; color: var(--die); animation: fade-in 0.9s }

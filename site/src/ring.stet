@@ -80,7 +80,7 @@ view Seat(piece: Piece, beaten_by: Piece?, angle: F64, is_locked: Bool, on.choos
     on.click={if beaten_by is some(winner) { on.choose(Link { winner, loser: piece }) }}
   >
     <b>{piece.name()}</b>
-    for face, pips in @die.faces key face { <span>{pips}</span> }
+    for face, pips in @die.faces key face { <span class.two-digits={pips > 9}>{pips}</span> }
   </button>
 }
 

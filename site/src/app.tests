@@ -1,0 +1,20 @@
+import test_tabs { css }
+import ./player { open_game, resume_game }
+
+with test_tabs
+
+test "the page fits a phone, a tablet and a laptop, with its button in sight" {
+  set_time_limit(120s)
+  tab = resume_game(11)
+  for (width, height) in [(340, 640), (768, 1024), (1030, 768), (1366, 660)] {
+    tab.resize(width, height)
+    expect not tab.overflows_horizontally(css("html"))
+    button = tab.bounding_box(css("#pour"))
+    expect button.y + button.height < F64(height)
+  }
+}
+
+test "pressing things at random breaks nothing" {
+  set_time_limit(120s)
+  open_game().run_random_steps(60)
+}
