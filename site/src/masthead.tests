@@ -1,14 +1,23 @@
 import test_tabs
-import ./player { open_game, text_of }
+import ./player { open_game, open_game_with_sound, pour, text_of }
 
 with test_tabs
 
 test "sound that's turned off stays off" {
-  tab = open_game()
+  tab = open_game_with_sound()
   expect tab.attribute("Sound", "aria-pressed") == "true"
   tab.click("Sound")
   tab.reload()
   expect tab.attribute("Sound", "aria-pressed") == "false"
+}
+
+test "a miss and a win both play through with the sound on" {
+  set_time_limit(180s)
+  tab = open_game_with_sound()
+  pour(tab, [0, 0, 0, 0, 0])
+  tab.click("Try again")
+  pour(tab, [3, 3, 3, 4, 4])
+  expect text_of(tab, "#pour") == "Widen the circle"
 }
 
 test "nothing pours behind the help" {

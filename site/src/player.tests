@@ -2,7 +2,15 @@
 import json
 import test_tabs { BrowserTab, css, open_tab, wait }
 
+// The simulated browser has no audio, and a test that makes a sound moves to Chromium, which is
+// slow.
 pub fn open_game() -> BrowserTab {
+  tab = open_game_with_sound()
+  tab.store(:local, "settings", `{"has_sound": false}`)
+  tab
+}
+
+pub fn open_game_with_sound() -> BrowserTab {
   tab = open_tab("/")
   tab.set_frame_rate(10)
   tab

@@ -56,6 +56,7 @@ test "Space pours once a new game has been agreed to" {
 }
 
 test "two tabs can pour at once, and both follow the one that closes the circle" {
+  set_time_limit(120s)
   (first, second) = (open_game(), open_game())
   second.press("space")
   let_pips_land(second, 1)
