@@ -51,6 +51,7 @@ action ask_for_new_game() {
         detail: detail,
         accept: "Give it up",
         decline: "Keep it",
+        is_destructive: true,
       ) {
     return
   }

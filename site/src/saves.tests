@@ -55,6 +55,13 @@ test "Space pours once a new game has been agreed to" {
   expect text_of(tab, "#pour") == "Turn the die"
 }
 
+test "tapping Space at the question doesn't give the circle up" {
+  tab = resume_game(4)
+  tab.click("New game")
+  for _ in 0..3 { tab.press("space") }
+  expect text_of(tab, ".vacant b") == "Lilac"
+}
+
 test "two tabs can pour at once, and both follow the one that closes the circle" {
   set_time_limit(120s)
   (first, second) = (open_game(), open_game())
