@@ -46,11 +46,24 @@ h2, h3 { font-family: var(--font-heading) }
   gap: 0.75rem clamp(1rem, 2vw, 2rem);
 }
 
-.brief { grid-area: brief; display: block; padding: 0.5rem 0; text-align: center; text-wrap: balance }
+.brief {
+  grid-area: brief;
+  display: block;
+  padding: 0.5rem 0;
+  text-align: center;
+  text-wrap: balance;
+}
+
 .brief h2 { margin: 0; font-size: clamp(1.2rem, 2.6vw, 2rem); line-height: 1.25 }
 .brief p { margin: 0.35rem 0 0; color: var(--faint); font-size: 1rem }
 
-.panel { padding: 0.65rem 0.9rem; border: 1px solid #ffffff14; border-radius: 1rem; background: #061a1999 }
+.panel {
+  padding: 0.65rem 0.9rem;
+  border: 1px solid #ffffff14;
+  border-radius: 1rem;
+  background: #061a1999;
+}
+
 .panel h3 { margin: 0; font-size: 1.05rem }
 
 .circle-so-far {

@@ -32,7 +32,14 @@
 
 @keyframes spin { to { rotate: 1turn } }
 
-.coach { min-height: 2.7em; margin: 0.25rem 0 0; line-height: 1.35; text-align: center; text-wrap: balance }
+.coach {
+  min-height: 2.7em;
+  margin: 0.25rem 0 0;
+  line-height: 1.35;
+  text-align: center;
+  text-wrap: balance;
+}
+
 .aids { display: grid; grid-template-columns: 1fr 1fr; gap: 0.5rem }
 
 .pour-button {

@@ -10,13 +10,14 @@ import ./sketch
 import ./tray { Tray }
 
 pub view Bench(challenge: Challenge) {
-  <section
+  <div
     class="bench color-{challenge.new_color().name}"
-    aria-label="Your die"
+    role="presentation"
     on.click={presses.return_focus(event)}
   >
     <div
       class="alcove"
+      role="presentation"
       class.triumphant={game.closed_circle is not none}
       on.pointerdown={presses.pointer_down(event)}
       on.click={presses.click(event)}
@@ -28,7 +29,7 @@ pub view Bench(challenge: Challenge) {
     <PourButton/>
     <p class="coach" aria-live="polite">{coach.advice(challenge)}</p>
     <Aids challenge={challenge}/>
-  </section>
+  </div>
 }
 
 view PourButton() {

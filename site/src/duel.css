@@ -1,8 +1,24 @@
 .duel { display: grid; gap: 0.75rem }
 .duel h3 { margin: 0; font-size: 1.3rem; text-align: center }
 
-.rolls { display: flex; align-items: center; justify-content: space-around; padding-top: 1rem; border-top: 1px solid #ffffff14 }
-.roller { --pip-motion: none; display: grid; gap: 0.2rem; width: 3.5rem; color: var(--die); font-size: 1.15rem; font-variant-numeric: tabular-nums; text-align: center }
+.rolls {
+  display: flex;
+  align-items: center;
+  justify-content: space-around;
+  padding-top: 1rem;
+  border-top: 1px solid #ffffff14;
+}
+
+.roller {
+  --pip-motion: none;
+  display: grid;
+  gap: 0.2rem;
+  width: 3.5rem;
+  color: var(--die);
+  font-size: 1.15rem;
+  font-variant-numeric: tabular-nums;
+  text-align: center;
+}
 
 figure { margin: 0 }
 figcaption { color: var(--faint); font-variant-numeric: tabular-nums; text-align: center }

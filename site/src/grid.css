@@ -1,6 +1,21 @@
-.matchup { display: flex; flex-wrap: wrap; align-items: end; justify-content: center; gap: 0.4rem 0.75rem; container-type: inline-size }
+.matchup {
+  display: flex;
+  flex-wrap: wrap;
+  align-items: end;
+  justify-content: center;
+  gap: 0.4rem 0.75rem;
+  container-type: inline-size;
+}
 
-.grid { flex: 0 1 auto; width: min(100%, var(--grid-width, 14rem)); margin: 0; table-layout: fixed; border-collapse: separate; border-spacing: 2px }
+.grid {
+  flex: 0 1 auto;
+  width: min(100%, var(--grid-width, 14rem));
+  margin: 0;
+  table-layout: fixed;
+  border-collapse: separate;
+  border-spacing: 2px;
+}
+
 .grid tr { border: 0; background: none }
 .grid th, .grid td { position: relative; height: auto; padding: 0; border: 0; background: none }
 .grid tbody td { border-radius: 22%; background: #ffffff0d }
@@ -28,9 +43,22 @@
 .totals { flex: 0 0 5.25rem; display: grid; grid-template-columns: 1fr; gap: 0.2rem; margin: 0 }
 .totals div { display: block; padding: 0.25rem 0.5rem; border-radius: 0.6rem }
 .totals .ahead { background: #ffffff14; box-shadow: inset 0 0 0 1px var(--die) }
-.totals dt { display: flex; align-items: center; gap: 0.35em; color: var(--cream); font-size: 0.85rem }
+
+.totals dt {
+  display: flex;
+  align-items: center;
+  gap: 0.35em;
+  color: var(--cream);
+  font-size: 0.85rem;
+}
+
 .totals .mark { flex: none; width: 0.85em }
-.totals dd { margin: 0; color: var(--die, var(--faint)); font: 700 1.5rem / 1.15 var(--font-heading) }
+
+.totals dd {
+  margin: 0;
+  color: var(--die, var(--faint));
+  font: 700 1.5rem / 1.15 var(--font-heading);
+}
 
 @container (width < 16rem) {
   .totals { flex-basis: 100%; grid-template-columns: repeat(3, auto); gap: 0; text-align: center }

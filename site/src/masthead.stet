@@ -44,18 +44,17 @@ pub view Masthead() {
 action ask_for_new_game() {
   skip if running
 
-  detail = "The dice that you’ve poured will be cleared away, and you’ll get two new rivals."
-  if game.has_circle_to_lose
-      and not await dialog.confirm(
-        "Give up this circle?",
-        detail: detail,
-        accept: "Give it up",
-        decline: "Keep it",
-        is_destructive: true,
-      ) {
-    return
-  }
-
+  if game.has_circle_to_lose and not await agrees_to_give_up() { return }
   game.begin_anew()
   Window.focus("pour")
+}
+
+fn agrees_to_give_up() -> Bool {
+  await dialog.confirm(
+    "Give up this circle?",
+    detail: "The dice that you’ve poured will be cleared away, and you’ll get two new rivals.",
+    accept: "Give it up",
+    decline: "Keep it",
+    is_destructive: true,
+  )
 }

@@ -1,18 +1,57 @@
-.ring { position: relative; width: min(100%, var(--ring-width, 100%)); margin-inline: auto; aspect-ratio: 1; container-type: inline-size }
+.ring {
+  position: relative;
+  width: min(100%, var(--ring-width, 100%));
+  margin-inline: auto;
+  aspect-ratio: 1;
+  container-type: inline-size;
+}
+
 svg { display: block; width: 100%; overflow: visible; animation: fade-in 0.9s }
 
-.arrow path { fill: none; stroke: var(--cream); stroke-width: 0.8; stroke-linecap: round; stroke-linejoin: round }
-.arrow text { fill: var(--faint); font-size: 3.4px; text-anchor: middle; dominant-baseline: central }
+.arrow path {
+  fill: none;
+  stroke: var(--cream);
+  stroke-width: 0.8;
+  stroke-linecap: round;
+  stroke-linejoin: round;
+}
+
+.arrow text {
+  fill: var(--faint);
+  font-size: 3.4px;
+  text-anchor: middle;
+  dominant-baseline: central;
+}
+
 .arrow tspan { fill: var(--die); font-weight: 700 }
 .wanted { opacity: 0.5 }
 .wanted .shaft { stroke-dasharray: 0.1 2 }
 .closed .arrow path { stroke: var(--brass) }
 
 /* A light runs round a circle that has just closed. */
-.halo { fill: none; stroke: #ffe39a; stroke-width: 3.5; stroke-linecap: round; stroke-dasharray: 18 82; opacity: 0 }
+
+.halo {
+  fill: none;
+  stroke: #ffe39a;
+  stroke-width: 3.5;
+  stroke-linecap: round;
+  stroke-dasharray: 18 82;
+  opacity: 0;
+}
+
 .closed .halo { animation: lap 2.6s ease-in-out }
 
-.hub { position: absolute; inset: 0; display: grid; place-content: center; margin: 0; color: var(--faint); font-size: 3.8cqw; text-align: center }
+.hub {
+  position: absolute;
+  inset: 0;
+  display: grid;
+  place-content: center;
+  margin: 0;
+  color: var(--faint);
+  font-size: 3.8cqw;
+  text-align: center;
+}
+
 .hub b { color: var(--cream); font: 700 13cqw / 1 var(--font-heading) }
 .closed .hub b { color: var(--brass) }
 
@@ -37,7 +76,10 @@ svg { display: block; width: 100%; overflow: visible; animation: fade-in 0.9s }
   font-size: calc(var(--side) * 0.13 + 1.3cqw);
   font-weight: 700;
   line-height: 1;
-  transform: rotate(var(--angle)) translateY(calc(var(--reach) * -1cqw)) rotate(calc(-1 * var(--angle)));
+  transform:
+    rotate(var(--angle))
+    translateY(calc(var(--reach) * -1cqw))
+    rotate(calc(-1 * var(--angle)));
   transition: all 0.6s, filter 0.15s;
 }
 
@@ -48,7 +90,15 @@ svg { display: block; width: 100%; overflow: visible; animation: fade-in 0.9s }
 .seat .two-digits { font-size: 0.8em; letter-spacing: -0.05em }
 .seat span { border-radius: 25%; background: #ffffff70 }
 
-.vacant { outline: 2px dashed var(--die); outline-offset: -2px; background: none; box-shadow: none; color: var(--die); animation: fade-in 0.9s }
+.vacant {
+  outline: 2px dashed var(--die);
+  outline-offset: -2px;
+  background: none;
+  box-shadow: none;
+  color: var(--die);
+  animation: fade-in 0.9s;
+}
+
 .vacant span { background: none }
 
 @keyframes fade-in { from, 30% { opacity: 0 } }
