@@ -57,3 +57,11 @@ test "a pour waits while its tab is hidden" {
   wait(200ms)
   expect pips_left(tab) == 19
 }
+
+test "a key that's held down counts as one press" {
+  tab = open_game()
+  tab.key_down("space")
+  for _ in 0..3 { tab.key_repeat("space") }
+  tab.key_up("space")
+  expect text_of(tab, "#pour") == "Turn the die" and text_of(tab, ".caption") == "to pour on face 1"
+}

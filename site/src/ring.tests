@@ -29,3 +29,12 @@ test "a die that fails takes no seat" {
   pour(tab, [1, 1, 1, 1, 1])
   expect text_of(tab, ".vacant b") == "Honey" and tab.count(css(".confetti")) == 0
 }
+
+// The seats are at 120° and 240°, and an arrow stops 30° short of each.
+test "the arrow runs from Ruby to Sky, and has its head at Sky's end" {
+  tab = open_game()
+  expect tab.attribute(css(".arrow:not(.wanted) .shaft"), "d")
+    == "M 17.89 31.24 A 36 36 0 0 1 -17.89 31.24"
+  head = tab.attribute(css(".arrow:not(.wanted) .shaft + path"), "transform") else ""
+  expect head.starts_with("rotate(209.")
+}

@@ -1,4 +1,4 @@
-import test_tabs { css, wait }
+import test_tabs { BrowserTab, css, wait }
 import ./player { let_pips_land, open_game, pips_left, pour, text_of }
 
 with test_tabs
@@ -78,4 +78,26 @@ test "Space works a button that was reached by keyboard, and doesn't pour" {
   tab.press_in("Plan it first", "space")
   wait(3s)
   expect pips_left(tab) == 21 and text_of(tab, ".tray span") == "1 2 3 4 5 6"
+}
+
+test "pressing as each red line reaches the pointers pours the plan" {
+  tab = open_game()
+  tab.click("Hint")
+  tab.press("space")
+  for _ in 0..5 {
+    // The pointers are at 326, and a line falls less than 20 in a frame.
+    while lowest_cut(tab) < 306.0 { wait(100ms) }
+    tab.press("space")
+    wait(200ms)
+  }
+
+  wait(2s)
+  expect text_of(tab, ".tray span") == "0 of 0 2 of 2 3 of 3 4 of 4 5 of 5 7 of 7"
+}
+
+fn lowest_cut(tab: BrowserTab) -> F64 {
+  lowest = css(".pointers + .cut")
+  if tab.count(lowest) == 0 { return 0.0 }
+  transform = tab.attribute(lowest, "transform") else panic("a cut has a transform")
+  transform.replace("translate(0 ", "").replace(")", "").to_float() else panic("it has no height")
 }
