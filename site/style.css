@@ -126,7 +126,7 @@ dialog { border: 1px solid #ffffff24; background: var(--felt); color: var(--crea
 
 @media (width < 64rem) {
   .workshop {
-    grid-template: "brief brief" "bench grids" "ring ring" / repeat(2, minmax(0, 24rem));
+    grid-template: "brief brief" "bench grids" "ring ring" / minmax(0, 24rem) minmax(0, 24rem);
     justify-content: center;
   }
 

@@ -37,7 +37,10 @@ view CircleSoFar(challenge: Challenge) {
 
   <section class="circle-so-far panel">
     <h3>"Your circle"</h3>
-    <p>"Each die beats the one that it points to. Can you get to {full_circle}?"</p>
+    <p>
+      "Each die beats the one that it points to: it rolls higher more often than lower. "
+      "Can you grow the circle to {full_circle}?"
+    </p>
     <Ring
       pieces={game.closed_circle?.pieces else challenge.chain}
       is_locked={game.is_pouring}

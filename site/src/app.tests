@@ -9,6 +9,7 @@ test "the page fits a phone, a tablet and a laptop, with its button in sight" {
   for (width, height) in [(340, 640), (768, 1024), (1030, 768), (1366, 660)] {
     tab.resize(width, height)
     expect not tab.overflows_horizontally(css("html"))
+    expect tab.bounding_box(css(".ring")).width > 240.0
     button = tab.bounding_box(css("#pour"))
     expect button.y + button.height < F64(height)
   }
