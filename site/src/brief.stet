@@ -1,5 +1,5 @@
 // The headline, which sets the challenge and then gives the verdict.
-import ./catalog { all_dice }
+import ./catalog { catalog }
 import ./circle { Challenge }
 import ./die { Die, tally }
 import ./faces { Name }
@@ -16,7 +16,7 @@ pub view Brief(challenge: Challenge) {
         " and loses to " <Name color={challenge.to_lose_to().color}/>
       </h2>
       <p>
-        "{challenge.answers.size} of the {all_dice.size} possible dice would close this circle."
+        "{challenge.answers.size} of the {catalog.dice.size} possible dice would close this circle."
       </p>
     }
   </div>

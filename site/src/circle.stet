@@ -1,5 +1,5 @@
 // Circles of dice, and the challenges that are made by opening one up.
-import ./catalog { all_dice }
+import ./catalog { catalog }
 import ./die { Die }
 import ./piece { Color, Piece }
 
@@ -39,11 +39,11 @@ pub fn Challenge.of(chain: [Piece]) -> Challenge? {
   claim (result is not none)
     == (2 <= chain.size < full_circle
       and is_chain(chain)
-      and any die in all_dice { closes(chain, die) })
+      and any die in catalog.dice { closes(chain, die) })
   claim if result is some(challenge) { challenge.chain == chain }
 
   if not (2 <= chain.size < full_circle and is_chain(chain)) { return none }
-  answers = all_dice.filter(die => closes(chain, die))
+  answers = catalog.dice.filter(die => closes(chain, die))
   if answers.is_empty() { return none }
   Challenge { chain, answers }
 }

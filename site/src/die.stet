@@ -17,14 +17,23 @@ pub const ordinary = Die { faces: [1, 2, 3, 4, 5, 6] }
 // The same die, with its faces in rising order.
 pub fn Die.sorted(self) -> Die {
   claim is_permutation(result.faces, @faces)
+  claim is_rising(result.faces)
 
   var faces = @faces
   faces.sort()
   Die { faces }
 }
 
+pub spec fn is_rising(faces: [Pips]) -> Bool {
+  every at in 1..faces.size { faces[at - 1] <= faces[at] }
+}
+
 // Twins have the same faces, in any order.
-pub fn Die.is_twin_of(self, other: Die) -> Bool { @sorted() == other.sorted() }
+pub fn Die.is_twin_of(self, other: Die) -> Bool {
+  claim result == is_permutation(@faces, other.faces)
+
+  @sorted() == other.sorted()
+}
 
 pub fn Die.spelled(self) -> Text { @faces.map(pips => "{pips}").join(" ") }
 
@@ -89,4 +98,16 @@ pub proof fn ties_count_for_neither(first: Die, second: Die) {
 
 pub proof fn no_two_dice_beat_each_other(first: Die, second: Die) {
   claim not (first.beats(second) and second.beats(first))
+}
+
+// The order in which a die's faces were poured makes no difference to who wins.
+pub proof fn twins_fare_alike(die: Die, twin: Die, rival: Die) {
+  require is_permutation(die.faces, twin.faces)
+  claim die.beats(rival) == twin.beats(rival)
+  claim rival.beats(die) == rival.beats(twin)
+
+  losses_are_the_rivals_wins(die, rival)
+  losses_are_the_rivals_wins(twin, rival)
+  prove higher_rolls(die, rival) == higher_rolls(twin, rival)
+  prove higher_rolls(rival, die) == higher_rolls(rival, twin)
 }

@@ -1,6 +1,6 @@
 // The course of a game: which rivals it begins with, and where each circle is opened next.
 import random
-import ./catalog { all_dice }
+import ./catalog { catalog }
 import ./circle { Challenge, Circle }
 import ./die { Die }
 import ./piece { Piece }
@@ -30,7 +30,7 @@ table answers_wanted(circle_size: Int) -> Int {
 // The rivals for a later game. Neither has a face of more than nine pips, so they're easy to read.
 pub fn random_rivals(seed: Int) -> List<Die> {
   var rng = random.new(seed)
-  tame = all_dice.filter(die => die.faces.all(pips => pips <= 9))
+  tame = catalog.dice.filter(die => die.faces.all(pips => pips <= 9))
   loop {
     rivals = rng.sample(tame, 2)
     challenge = challenge_between(rivals) else continue

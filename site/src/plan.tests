@@ -1,10 +1,10 @@
-import ./catalog { all_dice }
+import ./catalog { catalog }
 import ./die { ordinary }
 import ./ladder
 
 test "from any die, the hints reach one that works in just the number of moves promised" {
   :playing(challenge) = ladder.replay([]) else panic("a game begins with a challenge")
-  for start in all_dice {
+  for start in catalog.dice {
     var plan = start
     plan.faces.swap(0, 4)
     for _ in 0..pips_from_answer(challenge, start) {
