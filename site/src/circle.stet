@@ -1,6 +1,6 @@
 // Circles of dice, and the challenges that are made by opening one up.
 import ./catalog { catalog }
-import ./die { Die }
+import ./die { Die, twins_fare_alike }
 import ./piece { Color, Piece }
 
 // The game is won when the circle has as many dice as a clock has hours.
@@ -8,20 +8,46 @@ pub const full_circle = 12
 
 // A chain of dice that one more would close into a circle.
 pub type Challenge { pub readonly chain: List<Piece>, pub readonly answers: List<Die> }
-  claim 2 <= @chain.size < full_circle and is_chain(@chain)
+  claim 2 <= @chain.size < full_circle and is_chain(@chain) and all_differ(@chain)
   // A challenge is set only if some die can meet it.
   claim @answers.size > 0 and every answer in @answers { closes(@chain, answer) }
+  // Every die that meets it is among the answers.
+  claim every die: Die {
+    if closes(@chain, die) { @answers.has(die.sorted()) }
+  }
 
 pub type Circle { pub readonly pieces: List<Piece> }
   claim 3 <= @pieces.size <= full_circle
   claim every at in 1..@pieces.size { @pieces[at - 1].die.beats(@pieces[at].die) }
   claim @pieces[@pieces.size - 1].die.beats(@pieces[0].die)
+  claim all_differ(@pieces)
+  // The die that closed it comes last.
+  claim Int(@pieces[@pieces.size - 1].color) == @pieces.size - 1
 
 fn is_chain(pieces: [Piece]) -> Bool {
   claim result == every at in 1..pieces.size { pieces[at - 1].die.beats(pieces[at].die) }
 
   for at in 1..pieces.size {
     if not pieces[at - 1].die.beats(pieces[at].die) { return false }
+  }
+
+  true
+}
+
+// No two are twins or share a color. No color is skipped either, so the next one is always free.
+fn all_differ(pieces: [Piece]) -> Bool {
+  claim result == every later in 0..pieces.size {
+    Int(pieces[later].color) < pieces.size and every earlier in 0..later {
+      pieces[earlier].color != pieces[later].color
+        and not is_permutation(pieces[earlier].die.faces, pieces[later].die.faces)
+    }
+  }
+
+  for at, piece in pieces {
+    if Int(piece.color) >= pieces.size { return false }
+    for earlier in pieces[..at] {
+      if earlier.color == piece.color or earlier.die.is_twin_of(piece.die) { return false }
+    }
   }
 
   true
@@ -35,14 +61,32 @@ fn closes(chain: [Piece], die: Die) -> Bool {
     and not chain.any(piece => piece.die.is_twin_of(die))
 }
 
+// A search of the catalog misses no answer.
+proof fn catalog_has_answer(chain: [Piece], die: Die) {
+  require chain.size > 0 and closes(chain, die)
+  claim catalog.dice.has(die.sorted()) and closes(chain, die.sorted())
+
+  twins_fare_alike(die, die.sorted(), chain[0].die)
+  twins_fare_alike(die, die.sorted(), chain[chain.size - 1].die)
+}
+
 pub fn Challenge.of(chain: [Piece]) -> Challenge? {
   claim (result is not none)
     == (2 <= chain.size < full_circle
       and is_chain(chain)
-      and any die in catalog.dice { closes(chain, die) })
+      and all_differ(chain)
+      and any die: Die { closes(chain, die) })
   claim if result is some(challenge) { challenge.chain == chain }
 
-  if not (2 <= chain.size < full_circle and is_chain(chain)) { return none }
+  if not (2 <= chain.size < full_circle and is_chain(chain) and all_differ(chain)) { return none }
+  prove every die: Die {
+    if closes(chain, die) {
+      catalog.dice.has(die.sorted()) and closes(chain, die.sorted())
+    }
+  } by {
+    catalog_has_answer(chain, die)
+  }
+
   answers = catalog.dice.filter(die => closes(chain, die))
   if answers.is_empty() { return none }
   Challenge { chain, answers }
@@ -62,7 +106,7 @@ pub fn Challenge.twin_of(self, die: Die) -> Piece? {
 
 // Returns none if this die doesn't meet the challenge.
 pub fn Challenge.close_with(self, die: Die) -> Circle? {
-  spec is_new = every piece in @chain { not piece.die.is_twin_of(die) }
+  spec is_new = every piece in @chain { not is_permutation(piece.die.faces, die.faces) }
   claim (result is not none)
     == (die.beats(@to_beat().die) and @to_lose_to().die.beats(die) and is_new)
   claim if result is some(circle) {

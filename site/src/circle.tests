@@ -31,9 +31,33 @@ test "a circle opens between any two neighbors, and keeps its order" {
   expect names == ["Ruby Sky Honey", "Sky Honey Ruby", "Honey Ruby Sky"]
 }
 
+// 37 dice beat Ruby and lose to Lilac, and Honey is one of them.
+fn long_chain() -> List<Piece> {
+  [
+    ruby,
+    sky,
+    Piece { color: :honey, die: steady },
+    Piece { color: :mint, die: Die { faces: [3, 3, 3, 3, 3, 6] } },
+    Piece { color: :lilac, die: Die { faces: [1, 2, 3, 5, 5, 5] } },
+  ]
+}
+
 test "the twin of a die in the chain doesn't close it" {
-  honey = Piece { color: :honey, die: steady }
-  challenge = Challenge.of([ruby, sky, honey, ruby, sky]) else panic("it has answers")
-  expect challenge.answers.size == 45
+  challenge = Challenge.of(long_chain()) else panic("it has answers")
+  expect steady.beats(challenge.to_beat().die) and challenge.to_lose_to().die.beats(steady)
+  expect challenge.answers.size == 36
   expect challenge.close_with(steady.sorted()) is none
+}
+
+test "no challenge has a die twice, even in another color and order" {
+  chain = long_chain()
+  expect Challenge.of(chain + [Piece { color: :ember, die: Die { faces: [2, 3, 4, 4, 4, 4] } }])
+    is not none
+  expect Challenge.of(chain + [Piece { color: :ember, die: steady.sorted() }]) is none
+}
+
+test "no challenge has a color twice, or the one that its new die will get" {
+  var chain = long_chain()
+  chain[3].color = each(Color.ruby, Color.ember)
+  expect Challenge.of(chain) is none
 }
