@@ -122,11 +122,21 @@ pub proof fn every_challenge_can_be_met(challenge: Challenge) {
   claim challenge.close_with(challenge.answers[0]) is not none
 }
 
-// A challenge for each place where the circle could take another die.
+// A challenge for each place where the circle could take another die. The first place is between
+// the newest die and the one that it beats, and the rest follow the arrows.
 pub fn Circle.openings(self) -> List<Challenge> {
+  claim result == range_list(0, @pieces.size).filter_map(seat => Challenge.of(@pieces[seat..] + @pieces[..seat]))
+  claim every opening in result {
+    any seat in 0..@pieces.size { opening.chain == @pieces[seat..] + @pieces[..seat] }
+  }
+
+  claim every seat in 0..@pieces.size {
+    if Challenge.of(@pieces[seat..] + @pieces[..seat]) is some(opening) { result.has(opening) }
+  }
+
   var challenges = List<Challenge>()
-  for at in 0..@pieces.size {
-    if Challenge.of(@pieces[at..] + @pieces[..at]) is some(challenge) { challenges.push(challenge) }
+  for seat in 0..@pieces.size {
+    if Challenge.of(@pieces[seat..] + @pieces[..seat]) is some(challenge) { challenges.push(challenge) }
   }
 
   challenges

@@ -13,7 +13,8 @@ pub const first_rivals: List<Die> = [
   Die { faces: [1, 1, 4, 5, 5, 5] },
 ]
 
-// The longer the circle, the fewer the dice that should be able to close it.
+// How many dice should be able to close a circle of each size. It's a target, which a challenge
+// may miss on either side, so the count can rise from one challenge to the next.
 table answers_wanted(circle_size: Int) -> Int {
   3    => 40
   4    => 36
@@ -43,10 +44,36 @@ fn challenge_between(rivals: [Die]) -> Challenge? {
   Challenge.of([Piece { color: :ruby, die: first }, Piece { color: :sky, die: second }])
 }
 
+// How far the number of dice that would meet a challenge is from the number that's wanted.
+fn distance_from_target(challenge: Challenge) -> Int {
+  (challenge.answers.size - answers_wanted(challenge.circle_size())).abs()
+}
+
 // The game ends at a full circle, or at one that has no room anywhere for another die.
 pub fn standing_after(circle: Circle) -> Standing {
-  wanted = answers_wanted(circle.pieces.size + 1)
-  match circle.openings().min_by(opening => (opening.answers.size - wanted).abs()) {
+  spec openings = circle.openings()
+
+  // It's opened where the count of answers is nearest to the target, and a tie goes to the first.
+  claim if result is :playing(challenge) {
+    any at, chosen in openings {
+      chosen == challenge
+        and every other in openings { distance_from_target(chosen) <= distance_from_target(other) }
+        and every earlier in openings[..at] {
+          distance_from_target(chosen) < distance_from_target(earlier)
+        }
+    }
+  }
+
+  // The next challenge holds every die of the circle, in the same order around it.
+  claim if result is :playing(challenge) {
+    any seat in 0..circle.pieces.size {
+      challenge.chain == circle.pieces[seat..] + circle.pieces[..seat]
+    }
+  }
+
+  claim if result is :finished(last) { last == circle and openings.is_empty() }
+
+  match circle.openings().min_by(distance_from_target) {
     some(challenge) => :playing(challenge)
     none => :finished(circle)
   }
