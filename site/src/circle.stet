@@ -141,3 +141,21 @@ pub fn Circle.openings(self) -> List<Challenge> {
 
   challenges
 }
+
+// This die is new to the circle, and could go just before this seat.
+pub spec fn Circle.has_room_for(self, die: Die, seat: Int) -> Bool {
+  0 <= seat < @pieces.size
+    and die.beats(@pieces[seat].die)
+    and @pieces[if seat == 0 { @pieces.size - 1 } else { seat - 1 }].die.beats(die)
+    and every piece in @pieces { not is_permutation(piece.die.faces, die.faces) }
+}
+
+pub proof fn opens_wherever_there_is_room(circle: Circle, die: Die, seat: Int) {
+  require circle.pieces.size < full_circle and circle.has_room_for(die, seat)
+  claim Challenge.of(circle.pieces[seat..] + circle.pieces[..seat]) is not none
+
+  chain = circle.pieces[seat..] + circle.pieces[..seat]
+  prove is_chain(chain)
+  prove all_differ(chain)
+  prove closes(chain, die)
+}

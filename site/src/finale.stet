@@ -1,5 +1,5 @@
 // The end of a game, with the whole circle laid out to try on a friend.
-import ./circle { Circle, full_circle }
+import ./circle { Circle }
 import ./duel { Duel, Link }
 import ./game
 import ./ring { Ring }
@@ -11,10 +11,7 @@ pub view Finale(circle: Circle) {
   <main class="finale">
     <div class="brief" role="status">
       <h2>"{circle.pieces.size} dice, and none of them is the best"</h2>
-      <p>
-        if circle.pieces.size < full_circle { "No other die fits anywhere in this circle. " }
-        "Let a friend choose any die. You have one that beats it."
-      </p>
+      <p>"Let a friend choose any die. You have one that beats it."</p>
     </div>
     <Ring pieces={circle.pieces} on.choose={@chosen = value}/>
     <section class="panel">

@@ -1,7 +1,7 @@
 // The course of a game: which rivals it begins with, and where each circle is opened next.
 import random
 import ./catalog { catalog }
-import ./circle { Challenge, Circle }
+import ./circle { Challenge, Circle, opens_wherever_there_is_room }
 import ./die { Die }
 import ./piece { Piece }
 
@@ -49,7 +49,6 @@ fn distance_from_target(challenge: Challenge) -> Int {
   (challenge.answers.size - answers_wanted(challenge.circle_size())).abs()
 }
 
-// The game ends at a full circle, or at one that has no room anywhere for another die.
 pub fn standing_after(circle: Circle) -> Standing {
   spec openings = circle.openings()
 
@@ -77,6 +76,14 @@ pub fn standing_after(circle: Circle) -> Standing {
     some(challenge) => :playing(challenge)
     none => :finished(circle)
   }
+}
+
+// No game ends short of twelve dice while there's room for another. room.tests shows that there always is.
+pub proof fn game_goes_on(circle: Circle, die: Die, seat: Int) {
+  require circle.pieces.size < 12 and circle.has_room_for(die, seat)
+  claim standing_after(circle) is :playing(_)
+
+  opens_wherever_there_is_room(circle, die, seat)
 }
 
 // A circle's dice in the order that they were made, which is all that has to be saved.

@@ -1,6 +1,7 @@
 // What the page tests share: a player who pours by watching the funnel.
 import json
 import test_tabs { BrowserTab, css, open_tab, wait }
+import ./die { Pips }
 
 // The simulated browser has no audio, and a test that makes a sound moves to Chromium, which is
 // slow.
@@ -40,7 +41,7 @@ pub fn pour(tab: BrowserTab, faces: [Int; 5]) {
 }
 
 // The dice of one whole game, in the order that they're made.
-const whole_game: [[Int; 6]; 12] = [
+pub const whole_game: [[Pips; 6]; 12] = [
   [2, 2, 2, 3, 6, 6], [1, 1, 4, 5, 5, 5], [3, 3, 3, 4, 4, 4], [2, 2, 2, 5, 5, 5],
   [3, 3, 3, 3, 4, 5], [2, 3, 4, 4, 4, 4], [2, 2, 4, 4, 4, 5], [2, 2, 3, 4, 5, 5],
   [2, 2, 2, 2, 5, 8], [0, 2, 2, 5, 6, 6], [0, 3, 3, 5, 5, 5], [1, 4, 4, 4, 4, 4],
