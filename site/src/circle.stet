@@ -122,10 +122,21 @@ pub proof fn every_challenge_can_be_met(challenge: Challenge) {
   claim challenge.close_with(challenge.answers[0]) is not none
 }
 
+pub proof fn last_die_closes_the_rest(circle: Circle) {
+  spec last = circle.pieces.size - 1
+  claim Challenge.of(circle.pieces[..last]) is some(challenge)
+    and challenge.close_with(circle.pieces[last].die) == circle
+
+  prove is_chain(circle.pieces[..last])
+  prove all_differ(circle.pieces[..last])
+  prove closes(circle.pieces[..last], circle.pieces[last].die)
+}
+
 // A challenge for each place where the circle could take another die. The first place is between
 // the newest die and the one that it beats, and the rest follow the arrows.
 pub fn Circle.openings(self) -> List<Challenge> {
-  claim result == range_list(0, @pieces.size).filter_map(seat => Challenge.of(@pieces[seat..] + @pieces[..seat]))
+  claim result == range_list(0, @pieces.size)
+    .filter_map(seat => Challenge.of(@pieces[seat..] + @pieces[..seat]))
   claim every opening in result {
     any seat in 0..@pieces.size { opening.chain == @pieces[seat..] + @pieces[..seat] }
   }
@@ -136,7 +147,9 @@ pub fn Circle.openings(self) -> List<Challenge> {
 
   var challenges = List<Challenge>()
   for seat in 0..@pieces.size {
-    if Challenge.of(@pieces[seat..] + @pieces[..seat]) is some(challenge) { challenges.push(challenge) }
+    if Challenge.of(@pieces[seat..] + @pieces[..seat]) is some(challenge) {
+      challenges.push(challenge)
+    }
   }
 
   challenges

@@ -12,7 +12,7 @@ const time_to_set = 700ms
 
 pub type Phase = ready | pouring | setting | judged
 
-pub var standing = ladder.replay(saves.progress.history)
+pub var standing = saved_standing()
 pub var phase = Phase.ready
 pub var stream = Stream(0.0)
 
@@ -123,15 +123,19 @@ pub fn abandon_pour() {
 pub fn begin_anew() {
   rivals = ladder.random_rivals(Random.below(1_000_000))
   saves.begin_game(rivals)
-  take_up(ladder.replay(rivals))
+  take_up(ladder.first_standing(rivals))
 }
 
 // A tab that had fallen behind would otherwise save a shorter circle over a longer one.
 task follow_other_tabs {
   restart on saves.outside_changes
 
-  saved = ladder.replay(saves.progress.history)
+  saved = saved_standing()
   if saved != @standing { take_up(saved) }
+}
+
+fn saved_standing() -> ladder.Standing {
+  saves.progress.standing() else ladder.first_standing(ladder.first_rivals)
 }
 
 fn take_up(next: ladder.Standing) {

@@ -39,7 +39,11 @@ pub fn random_rivals(seed: Int) -> List<Die> {
   }
 }
 
-fn challenge_between(rivals: [Die]) -> Challenge? {
+pub fn first_standing(rivals: [Die]) -> Standing {
+  :playing(challenge_between(rivals) else panic("these rivals make no challenge"))
+}
+
+pub fn challenge_between(rivals: [Die]) -> Challenge? {
   [first, second, ..] = rivals else return none
   Challenge.of([Piece { color: :ruby, die: first }, Piece { color: :sky, die: second }])
 }
@@ -78,28 +82,11 @@ pub fn standing_after(circle: Circle) -> Standing {
   }
 }
 
-// No game ends short of twelve dice while there's room for another. room.tests shows that there always is.
+// No game ends short of twelve dice while there's room for another. room.tests shows that there
+// always is.
 pub proof fn game_goes_on(circle: Circle, die: Die, seat: Int) {
   require circle.pieces.size < 12 and circle.has_room_for(die, seat)
   claim standing_after(circle) is :playing(_)
 
   opens_wherever_there_is_room(circle, die, seat)
-}
-
-// A circle's dice in the order that they were made, which is all that has to be saved.
-pub fn history_of(circle: Circle) -> List<Die> {
-  circle.pieces.sorted_by(piece => Int(piece.color)).map(piece => piece.die)
-}
-
-// Plays a history through the rules, and stops at the first die that breaks one. So nothing that's
-// been saved, even by hand, can put a false circle or a hopeless challenge on the table.
-pub fn replay(history: [Die]) -> Standing {
-  var challenge = challenge_between(history) else return replay(first_rivals)
-  for die in history[2..] {
-    circle = challenge.close_with(die) else break
-    :playing(next) = standing_after(circle) else return :finished(circle)
-    challenge = next
-  }
-
-  :playing(challenge)
 }

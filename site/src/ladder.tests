@@ -1,17 +1,20 @@
 import ./die { Pips }
 import ./model { lead }
+import ./progress { Progress }
 
-test "a whole game grows one true circle, and its history brings it back" (seed: u16) {
+test "a whole game grows one true circle, and its save brings it back at every size" (seed: u16) {
   set_time_limit(120s)
   var rng = random.new(seed)
   var history = random_rivals(seed)
-  var standing = replay(history)
+  var standing = first_standing(history), saved = Progress { history }
   while standing is :playing(challenge) {
+    expect saved.standing() == standing
     expect challenge.answers == model.answers(challenge.chain.map(piece => piece.die))
     die = challenge.answers[rng.below(challenge.answers.size)]
     circle = challenge.close_with(die) else panic("an answer has to close the circle")
     history.push(die)
-    expect history_of(circle) == history
+    saved.keep(circle)
+    expect saved.history == history
     for at, piece in circle.pieces {
       expect lead(piece.die, circle.pieces[(at + 1) % history.size].die) > 0
     }
@@ -24,15 +27,20 @@ test "a whole game grows one true circle, and its history brings it back" (seed:
   }
 
   expect history.size == 12
-  expect replay(history) == standing
+  expect saved.standing() == standing
 }
 
 expect List.filled_by(10, step => answers_wanted(3 + step)) == [40, 36, 30, 24, 18, 13, 9, 6, 4, 1]
 
+fn closed(standing: Standing, die: Die) -> Circle {
+  :playing(challenge) = standing else panic("it goes on")
+  challenge.close_with(die) else panic("it closes")
+}
+
 // After these two dice in the first game: how many dice fit at each place, and at the chosen one.
 fn counts_after(third: [Pips; 6], fourth: [Pips; 6]) -> (List<Int>, Int) {
-  :playing(challenge) = replay(first_rivals + [Die { faces: third }]) else panic("it goes on")
-  circle = challenge.close_with(Die { faces: fourth }) else panic("it closes")
+  first_circle = closed(first_standing(first_rivals), Die { faces: third })
+  circle = closed(standing_after(first_circle), Die { faces: fourth })
   :playing(next) = standing_after(circle) else panic("it goes on")
   (circle.openings().map(opening => Int(opening.answers.size)), next.answers.size)
 }
@@ -47,21 +55,11 @@ test "a tie goes to the first place after the newest die, whether it's over the 
 }
 
 test "one game's counts follow the targets down" {
-  var history = copy first_rivals, counts = List<Int>()
-  while replay(history) is :playing(challenge) {
+  var standing = first_standing(first_rivals), counts = List<Int>()
+  while standing is :playing(challenge) {
     counts.push(challenge.answers.size)
-    history.push(challenge.answers[challenge.answers.size - 1])
+    standing = standing_after(closed(standing, challenge.answers[challenge.answers.size - 1]))
   }
 
   expect counts == [46, 33, 28, 23, 21, 15, 8, 5, 4, 3]
-}
-
-test "a damaged history is followed as far as it's sound" {
-  start = replay(first_rivals)
-  expect replay([]) == start
-  expect replay(first_rivals.reversed()) == start
-
-  sound = first_rivals + [Die { faces: [3, 3, 3, 4, 4, 4] }]
-  expect replay(sound) != start
-  expect replay(sound + [Die { faces: [0, 0, 0, 0, 0, 21] }]) == replay(sound)
 }

@@ -32,7 +32,11 @@ fn rising_dice() -> List<Die> {
 }
 
 pub fn answers(chain: [Die]) -> List<Die> {
-  dice.filter(die => lead(die, chain[0]) > 0 and lead(chain[chain.size - 1], die) > 0 and chain.all(other => other.faces.sorted() != die.faces))
+  dice.filter(
+    die => lead(die, chain[0]) > 0
+      and lead(chain[chain.size - 1], die) > 0
+      and chain.all(other => other.faces.sorted() != die.faces)
+  )
 }
 
 const targets = [36, 30, 24, 18, 13, 9, 6, 4, 1]

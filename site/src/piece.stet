@@ -1,4 +1,5 @@
 // A die on the table. It's known by its color, and the colors are handed out in this order.
+import json { Json }
 import ./die { Die }
 
 pub table Color | title: Str {
@@ -15,6 +16,8 @@ pub table Color | title: Str {
   jade          | "Jade"
   pearl         | "Pearl"
 }
+
+Color is Json
 
 pub data Piece { key color: Color, die: Die }
 

@@ -3,7 +3,8 @@ import ./die { ordinary }
 import ./ladder
 
 test "from any die, the hints reach one that works in just the number of moves promised" {
-  :playing(challenge) = ladder.replay([]) else panic("a game begins with a challenge")
+  :playing(challenge) =
+    ladder.first_standing(ladder.first_rivals) else panic("a game begins with a challenge")
   for start in catalog.dice {
     var plan = start
     plan.faces.swap(0, 4)

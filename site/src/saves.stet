@@ -3,18 +3,8 @@ import json { Json }
 import storage
 import ./circle { Circle }
 import ./die { Die }
-import ./ladder
+import ./progress { Progress }
 import ./stream { Pace }
-
-// The counts are for this game, and the longest circle is for all time.
-pub data Progress {
-  history: List<Die> = [],
-  pours: Size = 0,
-  hints: Size = 0,
-  longest_circle: Size = 0,
-}
-
-Progress is Json
 
 pub data Settings { pace: Pace = :steady, has_sound: Bool = true }
 Settings is Json
@@ -34,15 +24,14 @@ pub fn count_pour() { @progress_slot.change(it => it.pours += 1) }
 
 pub fn count_hint() { @progress_slot.change(it => it.hints += 1) }
 
-pub fn keep(circle: Circle) {
-  @progress_slot.change(it => {
-    it.history = ladder.history_of(circle)
-    it.longest_circle = max(it.longest_circle, circle.pieces.size)
-  })
-}
+pub fn keep(circle: Circle) { @progress_slot.change(it => it.keep(circle)) }
 
 pub fn begin_game(rivals: [Die]) {
-  @progress_slot.change(it => it = Progress { history: rivals, longest_circle: it.longest_circle })
+  @progress_slot.change(it => it = Progress {
+    history: rivals,
+    order: [],
+    longest_circle: it.longest_circle,
+  })
 }
 
 pub fn set_pace(pace: Pace) { @settings_slot.change(it => it.pace = pace) }

@@ -91,3 +91,19 @@ test "the game goes on when nothing can be saved" {
   tab.press("space")
   expect text_of(tab, ".vacant b") == "Mint"
 }
+
+// In play, Mint would have had to go between Ruby and Sky.
+test "a circle comes back whole, though the rule would have opened it somewhere else" {
+  tab = open_game()
+  dice = `{"faces":[2,2,2,3,6,6]},{"faces":[1,1,4,5,5,5]},{"faces":[3,3,3,4,4,4]},{"faces":[3,3,3,3,4,5]}`
+  tab.store(:local, "progress", `{"order":["ruby","sky","honey","mint"],"history":[` + dice + "]}")
+  tab.reload()
+  expect text_of(tab, ".seat b") == "Ruby Sky Honey Mint Lilac"
+}
+
+test "an old save gets its places when its next circle closes" {
+  tab = resume_game(3)
+  pour(tab, [2, 2, 2, 5, 5])
+  saved = tab.stored(:local, "progress") else panic("it was saved")
+  expect saved.contains(`"order":["sky","honey","ruby","mint"]`)
+}

@@ -1,0 +1,95 @@
+// A game as it's saved, and how it comes back.
+import json { Json }
+import ./circle { Challenge, Circle, full_circle, last_die_closes_the_rest }
+import ./die { Die, ordinary }
+import ./ladder { Standing, challenge_between, standing_after }
+import ./old_saves
+import ./piece { Color, Piece }
+
+// The counts are for this game, and the longest circle is for all time.
+pub data Progress {
+  // The dice in the order that they were made, which gives each its color.
+  history: List<Die> = [],
+  // Their order around the circle. It's empty until one closes, and in an old save.
+  order: List<Color> = [],
+  pours: Size = 0,
+  hints: Size = 0,
+  longest_circle: Size = 0,
+}
+
+Progress is Json
+
+pub fn Progress.keep(edit self, circle: Circle) {
+  // The same circle comes back, whatever rule then opens it.
+  claim @circle() == circle
+
+  @history = history_of(circle)
+  @order = circle.pieces.map(piece => piece.color)
+  @longest_circle = max(@longest_circle, circle.pieces.size)
+  prove seated(@history, @order) == circle.pieces by {
+    seats_each_piece(@history, @order, circle.pieces)
+  }
+
+  proof closes_again(circle)
+}
+
+fn history_of(circle: Circle) -> List<Die> {
+  claim every piece in circle.pieces { result.get(Int(piece.color)) == piece.die }
+
+  var history = List.filled(circle.pieces.size, ordinary)
+  for piece in circle.pieces { history[Int(piece.color)] = piece.die }
+  history
+}
+
+// Where the saved game goes on from, or none if there isn't one.
+pub fn Progress.standing(self) -> Standing? {
+  claim if @circle() is some(circle) { result == standing_after(circle) }
+
+  if @circle() is some(circle) { return standing_after(circle) }
+  Standing.playing(try challenge_between(@history))
+}
+
+// If a save is damaged, this is the last circle that was sound.
+pub fn Progress.circle(self) -> Circle? {
+  order = if @order.is_empty() { old_saves.order_of(@history) } else { @order }
+  pieces = seated(@history, order)
+  for size in reverse 3..=min(pieces.size, full_circle) {
+    if circle_of_oldest(pieces, size) is some(circle) { return circle }
+  }
+
+  none
+}
+
+fn seated(history: [Die], order: [Color]) -> List<Piece> {
+  order.filter_map(color => Piece { color, die: try history.get(Int(color)) })
+}
+
+// The circle as it was when it had `size` dice. It's closed afresh by the rules, so nothing that's
+// been saved, even by hand, can put a false circle on the table.
+fn circle_of_oldest(pieces: [Piece], size: Int) -> Circle? {
+  oldest = pieces.filter(piece => Int(piece.color) < size)
+  last = try oldest.find_where(piece => Int(piece.color) == size - 1)
+  challenge = try Challenge.of(oldest[last + 1..] + oldest[..last])
+  challenge.close_with(oldest[last].die)
+}
+
+proof fn seats_each_piece(history: [Die], order: [Color], pieces: [Piece]) {
+  require order == pieces.map(piece => piece.color)
+  require every piece in pieces { history.get(Int(piece.color)) == piece.die }
+  claim seated(history, order) == pieces
+
+  if pieces.size > 0 {
+    seats_each_piece(history, order[..order.size - 1], pieces[..pieces.size - 1])
+  }
+}
+
+proof fn closes_again(circle: Circle) {
+  claim circle_of_oldest(circle.pieces, circle.pieces.size) == circle
+
+  pieces = circle.pieces
+  last = pieces.size - 1
+  prove pieces.filter(piece => Int(piece.color) < pieces.size) == pieces
+  prove pieces.find_where(piece => Int(piece.color) == pieces.size - 1) == last
+  prove pieces[last + 1..] + pieces[..last] == pieces[..last]
+  last_die_closes_the_rest(circle)
+}
