@@ -12,7 +12,7 @@ const time_to_set = 700ms
 
 pub type Phase = ready | pouring | setting | judged
 
-pub var standing = saved_standing()
+pub var standing = saves.progress.standing() else ladder.first_standing(ladder.first_rivals)
 pub var phase = Phase.ready
 pub var stream = Stream(0.0)
 
@@ -121,21 +121,18 @@ pub fn abandon_pour() {
 }
 
 pub fn begin_anew() {
-  rivals = ladder.random_rivals(Random.below(1_000_000))
+  rivals = ladder.random_rivals(Random.below(1_000_000), @standing.pieces())
   saves.begin_game(rivals)
   take_up(ladder.first_standing(rivals))
 }
 
-// A tab that had fallen behind would otherwise save a shorter circle over a longer one.
 task follow_other_tabs {
   restart on saves.outside_changes
 
-  saved = saved_standing()
-  if saved != @standing { take_up(saved) }
-}
-
-fn saved_standing() -> ladder.Standing {
-  saves.progress.standing() else ladder.first_standing(ladder.first_rivals)
+  saved = saves.progress.standing() else return
+  is_behind = ladder.is_same_game(@standing.pieces(), saved.pieces())
+    and saved.pieces().size < @standing.pieces().size
+  if saved != @standing and not is_behind { take_up(saved) }
 }
 
 fn take_up(next: ladder.Standing) {

@@ -7,6 +7,22 @@ import ./piece { Piece }
 
 pub type Standing = playing(Challenge) | finished(Circle)
 
+pub fn Standing.pieces(self) -> [Piece] {
+  match self {
+    :playing(challenge) => challenge.chain
+    :finished(circle) => circle.pieces
+  }
+}
+
+// A game is known by its first two dice, since a new game never repeats them.
+pub fn is_same_game(earlier: [Piece], later: [Piece]) -> Bool {
+  claim result == every piece in earlier {
+    if piece.color is :ruby | :sky { later.has(piece) }
+  }
+
+  earlier.all(piece => Int(piece.color) >= 2 or later.has(piece))
+}
+
 // A beginner who presses at an even pace has a good chance against these two.
 pub const first_rivals: List<Die> = [
   Die { faces: [2, 2, 2, 3, 6, 6] },
@@ -29,9 +45,10 @@ table answers_wanted(circle_size: Int) -> Int {
 }
 
 // The rivals for a later game. Neither has a face of more than nine pips, so they're easy to read.
-pub fn random_rivals(seed: Int) -> List<Die> {
+pub fn random_rivals(seed: Int, last_game: [Piece]) -> List<Die> {
   var rng = random.new(seed)
-  tame = catalog.dice.filter(die => die.faces.all(pips => pips <= 9))
+  unused = catalog.dice.filter(die => last_game.all(piece => piece.die != die))
+  tame = unused.filter(die => die.faces.all(pips => pips <= 9))
   loop {
     rivals = rng.sample(tame, 2)
     challenge = challenge_between(rivals) else continue

@@ -5,7 +5,7 @@ import ./progress { Progress }
 test "a whole game grows one true circle, and its save brings it back at every size" (seed: u16) {
   set_time_limit(120s)
   var rng = random.new(seed)
-  var history = random_rivals(seed)
+  var history = random_rivals(seed, [])
   var standing = first_standing(history), saved = Progress { history }
   while standing is :playing(challenge) {
     expect saved.standing() == standing
@@ -62,4 +62,11 @@ test "one game's counts follow the targets down" {
   }
 
   expect counts == [46, 33, 28, 23, 21, 15, 8, 5, 4, 3]
+}
+
+test "a new game has new rivals, even from the same seed" (seed: u16) {
+  last_game = first_standing(random_rivals(seed, []))
+  rivals = random_rivals(seed, last_game.pieces())
+  expect not is_same_game(last_game.pieces(), first_standing(rivals).pieces())
+  expect model.answers(rivals).size >= 40
 }

@@ -47,9 +47,14 @@ pub const whole_game: [[Pips; 6]; 12] = [
   [2, 2, 2, 2, 5, 8], [0, 2, 2, 5, 6, 6], [0, 3, 3, 5, 5, 5], [1, 4, 4, 4, 4, 4],
 ]
 
-pub fn resume_game(dice: Int) -> BrowserTab {
+// It has no places, like a save from before those were kept.
+pub fn saved_game(dice: Int) -> Text {
   history = whole_game[..dice].map(faces => "\{\"faces\": {json.encode(faces)}}").join(",")
+  "\{\"history\": [{history}]}"
+}
+
+pub fn resume_game(dice: Int) -> BrowserTab {
   tab = open_game()
-  tab.store(:local, "progress", "\{\"history\": [{history}]}")
+  tab.store(:local, "progress", saved_game(dice))
   tab
 }

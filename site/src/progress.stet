@@ -2,7 +2,7 @@
 import json { Json }
 import ./circle { Challenge, Circle, full_circle, last_die_closes_the_rest }
 import ./die { Die, ordinary }
-import ./ladder { Standing, challenge_between, standing_after }
+import ./ladder { Standing, challenge_between, is_same_game, standing_after }
 import ./old_saves
 import ./piece { Color, Piece }
 
@@ -19,13 +19,24 @@ pub data Progress {
 
 Progress is Json
 
+// A tab may have missed another's save, so this only replaces a shorter circle of the same game.
 pub fn Progress.keep(edit self, circle: Circle) {
+  spec saved = old @pieces()
+  spec is_ahead = is_same_game(saved, circle.pieces) and saved.size < circle.pieces.size
+
   // The same circle comes back, whatever rule then opens it.
-  claim @circle() == circle
+  claim if is_ahead {
+    @circle() == circle
+  } else {
+    @history == old @history and @order == old @order
+  }
+
+  @longest_circle = max(@longest_circle, circle.pieces.size)
+  pieces = @pieces()
+  if pieces.size >= circle.pieces.size or not is_same_game(pieces, circle.pieces) { return }
 
   @history = history_of(circle)
   @order = circle.pieces.map(piece => piece.color)
-  @longest_circle = max(@longest_circle, circle.pieces.size)
   prove seated(@history, @order) == circle.pieces by {
     seats_each_piece(@history, @order, circle.pieces)
   }
@@ -47,6 +58,10 @@ pub fn Progress.standing(self) -> Standing? {
 
   if @circle() is some(circle) { return standing_after(circle) }
   Standing.playing(try challenge_between(@history))
+}
+
+pub fn Progress.pieces(self) -> List<Piece> {
+  @circle()?.pieces else challenge_between(@history)?.chain else []
 }
 
 // If a save is damaged, this is the last circle that was sound.

@@ -1,4 +1,4 @@
-import ./ladder { first_rivals, first_standing }
+import ./ladder { first_rivals, first_standing, random_rivals }
 import ./player { whole_game }
 
 const hopeless = Die { faces: [0, 0, 0, 0, 0, 21] }
@@ -33,4 +33,13 @@ test "a damaged order is followed as far as it's sound" {
   expect names(Progress { ..saved, order: [:ruby, :sky, :honey, :lilac] }) == "Ruby Sky Honey"
   expect Progress { ..saved, order: saved.order.reversed() }.standing()
     == first_standing(first_rivals)
+}
+
+test "a circle isn't saved over another game, or over one that's as long" {
+  circle = Progress { history: five_dice().history[..3] }.circle() else panic("it's sound")
+  history =
+    each(random_rivals(1, circle.pieces), first_rivals + [Die { faces: [1, 4, 4, 4, 4, 4] }])
+  var saved = Progress { history }
+  saved.keep(circle)
+  expect saved == Progress { history, longest_circle: 3 }
 }

@@ -1,5 +1,5 @@
 import test_tabs { css, wait }
-import ./player { let_pips_land, open_game, pips_left, pour, resume_game, text_of }
+import ./player { let_pips_land, open_game, pips_left, pour, resume_game, saved_game, text_of }
 
 with test_tabs
 
@@ -106,4 +106,47 @@ test "an old save gets its places when its next circle closes" {
   pour(tab, [2, 2, 2, 5, 5])
   saved = tab.stored(:local, "progress") else panic("it was saved")
   expect saved.contains(`"order":["sky","honey","ruby","mint"]`)
+}
+
+test "a die that couldn't be saved isn't taken away by a hint in another tab" {
+  set_time_limit(120s)
+  (first, second) = (resume_game(3), open_game())
+  first.set_storage_full(true)
+  pour(first, [2, 2, 2, 5, 5])
+  if each(false, true) { first.click("Widen the circle") }
+  first.set_storage_full(false)
+  second.click("Hint")
+  expect text_of(second, ".vacant b") == "Mint"
+  expect first.count(css(".seat:not(.vacant)")) == 4
+}
+
+test "a save that's spoiled, erased or set back takes no dice off the table" {
+  tab = resume_game(3)
+  tab.store(:local, "progress", each<Text?>("nonsense", none, saved_game(2)))
+  expect text_of(tab, ".seat b") == "Sky Honey Ruby Mint"
+  pour(tab, [2, 2, 2, 5, 5])
+  tab.reload()
+  expect text_of(tab, ".vacant b") == "Lilac"
+}
+
+test "a new game in one tab begins in the other too" {
+  (first, second) = (resume_game(4), open_game())
+  first.click("New game")
+  first.click("Give it up")
+  expect text_of(second, ".vacant b") == "Honey"
+  expect text_of(second, ".seat span") == text_of(first, ".seat span")
+}
+
+test "a tab that missed a longer circle takes it up, and doesn't save its own over it" {
+  tab = open_game()
+  tab.press("space")
+  for pips in [3, 3, 3, 4, 4] {
+    let_pips_land(tab, pips)
+    tab.press("space")
+  }
+
+  tab.store(:local, "progress", saved_game(7), is_heard: false)
+  wait(2s)
+  if each(true, false) { tab.reload() }
+  expect text_of(tab, ".vacant b") == "Rose"
 }
