@@ -8,9 +8,47 @@ import ./finale { Finale }
 import ./game
 import ./goals { Goals }
 import ./masthead { Masthead }
+import ./pour { Pour }
 import ./presses
 import ./ring { Ring }
+import ./saves
 import ./scorecard { Scorecard }
+import ./stream { Stream }
+import ./tabletop { Tabletop }
+
+// A die joins the circle only by being poured. tabletop.stet proves that it takes a finished pour,
+// and these say that only the running stream can land a pip, or have a pour judged.
+claim never uses Pour.land_pip except [game.run_stream]
+claim never uses Tabletop.judge except [game.run_stream]
+
+// The only other dice are saved ones, which are read as the page opens or when another tab saves.
+// A circle is only saved if a pour has just closed it.
+claim never uses Tabletop.resume except [game.tabletop]
+claim never uses Tabletop.follow except [game.follow_other_tabs]
+
+claim before saves.keep(circle) {
+  any Tabletop.judge(judged, _) returned _ { judged.closed_circle == circle }
+}
+
+// Only a new game takes dice away, and only New game and the finale's button begin one.
+claim never uses Tabletop.begin_anew except [game.begin_anew]
+claim never uses saves.begin_game except [game.begin_anew]
+claim never uses game.begin_anew except [masthead.ask_for_new_game, game.play_again]
+
+claim never uses Storage.set except [
+  saves.keep,
+  saves.begin_game,
+  saves.count,
+  saves.set_pace,
+  saves.toggle_sound,
+]
+
+// An unfinished circle is never given up without asking.
+claim before game.begin_anew() {
+  dialog.confirm returned true
+    or game.has_circle_to_lose returned false
+    or game.is_over returned true
+}
 
 view Page() {
   <div class="table-top dark" on.keydown={hear_key(event)}>
@@ -42,7 +80,7 @@ view CircleSoFar(challenge: Challenge) {
       "Can you grow the circle to {full_circle}?"
     </p>
     <Ring
-      pieces={game.closed_circle?.pieces else challenge.chain}
+      pieces={game.pieces}
       is_locked={game.is_pouring}
       on.choose={@chosen = value}
       missing={if game.closed_circle is none { challenge.new_color() } else { none }}

@@ -17,7 +17,7 @@ pub view Finale(circle: Circle) {
     <section class="panel">
       <Duel link={@chosen}/>
       <Scorecard/>
-      <button on.click={game.begin_anew()}>"Play again with new rivals"</button>
+      <button on.click={game.play_again()}>"Play again with new rivals"</button>
     </section>
   </main>
 }

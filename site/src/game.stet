@@ -2,23 +2,30 @@
 import ./circle { Challenge, Circle }
 import ./die { Die, Pips, ordinary }
 import ./ladder
+import ./piece { Piece }
 import ./saves
 import ./sketch
 import ./sound
 import ./stream { Stream }
+import ./tabletop { Tabletop }
 
 // A press that just misses the last pip mustn't sweep the result away, so a die first has to set.
 const time_to_set = 700ms
 
 pub type Phase = ready | pouring | setting | judged
 
-pub var standing = saves.progress.standing() else ladder.first_standing(ladder.first_rivals)
+var tabletop = Tabletop.resume(saves.progress)
 pub var phase = Phase.ready
 pub var stream = Stream(0.0)
 
+pub live standing = @tabletop.standing
+pub live closed_circle = @tabletop.closed_circle
+pub live pieces: List<Piece> = @tabletop.pieces()
 pub live is_pouring = @phase == :pouring
 pub live poured = @stream.pour.finished_die()
-pub live closed_circle = circle_closed_by(@poured)
+
+// The verdict on show is always that of the die on the bench.
+tested claim @closed_circle == circle_closed_by(@poured)
 
 pub live faces_on_show: List<Pips> = match (@phase, sketch.planned) {
   (:ready, some(plan)) => plan.faces
@@ -31,10 +38,9 @@ pub live has_working_plan = circle_closed_by(sketch.planned) is not none
 
 pub live next_standing = @closed_circle.map(circle => ladder.standing_after(circle))
 
-pub live has_circle_to_lose = match @standing {
-  :playing(challenge) => challenge.chain.size > 2 or @closed_circle is not none
-  :finished(_) => true
-}
+pub fn has_circle_to_lose() -> Bool { @pieces.size > 2 }
+
+fn is_over() -> Bool { @standing is :finished(_) }
 
 fn circle_closed_by(die: Die?) -> Circle? {
   :playing(challenge) = @standing else return none
@@ -56,7 +62,7 @@ fn start_pour(challenge: Challenge) {
   @stream = Stream(saves.settings.pace.pips_per_second(challenge.circle_size()))
   @phase = :pouring
   sketch.let_go()
-  saves.count_pour()
+  saves.count(pours: 1)
   sound.knock()
   run_stream()
 }
@@ -92,6 +98,7 @@ fn let_flow(seconds: F64) {
 }
 
 fn finish_die() {
+  @tabletop.judge(@stream.pour)
   if @closed_circle is some(circle) {
     saves.keep(circle)
     sound.fanfare(circle.pieces.size)
@@ -101,7 +108,9 @@ fn finish_die() {
 }
 
 fn move_on() {
-  if @next_standing is some(next) { take_up(next) } else { refill_funnel() }
+  if @closed_circle is none { return refill_funnel() }
+  @tabletop.move_on()
+  clear_bench()
 }
 
 // After a miss, a new plan begins as the die that missed.
@@ -113,30 +122,31 @@ pub fn begin_plan() {
 pub fn take_hint(challenge: Challenge) {
   begin_plan()
   sketch.follow_hint(challenge)
-  saves.count_hint()
+  saves.count(hints: 1)
 }
 
 pub fn abandon_pour() {
   if @is_pouring { refill_funnel() }
 }
 
+pub fn play_again() {
+  if is_over() { begin_anew() }
+}
+
 pub fn begin_anew() {
-  rivals = ladder.random_rivals(Random.below(1_000_000), @standing.pieces())
+  rivals = ladder.random_rivals(Random.below(1_000_000), @pieces)
   saves.begin_game(rivals)
-  take_up(ladder.first_standing(rivals))
+  @tabletop.begin_anew(rivals)
+  clear_bench()
 }
 
 task follow_other_tabs {
   restart on saves.outside_changes
 
-  saved = saves.progress.standing() else return
-  is_behind = ladder.is_same_game(@standing.pieces(), saved.pieces())
-    and saved.pieces().size < @standing.pieces().size
-  if saved != @standing and not is_behind { take_up(saved) }
+  if @tabletop.follow(saves.progress) { clear_bench() }
 }
 
-fn take_up(next: ladder.Standing) {
-  @standing = next
+fn clear_bench() {
   sketch.clear()
   refill_funnel()
 }

@@ -44,7 +44,7 @@ pub view Masthead() {
 action ask_for_new_game() {
   skip if running
 
-  if game.has_circle_to_lose and not await agrees_to_give_up() { return }
+  if game.has_circle_to_lose() and not await agrees_to_give_up() { return }
   game.begin_anew()
   Window.focus("pour")
 }

@@ -19,6 +19,13 @@ pub data Progress {
 
 Progress is Json
 
+pub fn Progress.count(edit self, pours: Size, hints: Size) {
+  claim self == Progress { ..old self, pours: @pours, hints: @hints }
+
+  @pours += pours
+  @hints += hints
+}
+
 // A tab may have missed another's save, so this only replaces a shorter circle of the same game.
 pub fn Progress.keep(edit self, circle: Circle) {
   spec saved = old @pieces()

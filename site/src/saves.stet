@@ -20,9 +20,9 @@ live settings_slot = storage.slot("settings", Settings {})
 pub live progress = @progress_slot.value
 pub live settings = @settings_slot.value
 
-pub fn count_pour() { @progress_slot.change(it => it.pours += 1) }
-
-pub fn count_hint() { @progress_slot.change(it => it.hints += 1) }
+pub fn count(pours: Size = 0, hints: Size = 0) {
+  @progress_slot.change(it => it.count(pours, hints))
+}
 
 pub fn keep(circle: Circle) { @progress_slot.change(it => it.keep(circle)) }
 

@@ -1,0 +1,78 @@
+// The dice that the player has, and every way in which they can change.
+import ./circle { Circle }
+import ./die { Die }
+import ./ladder { Standing, first_rivals, first_standing, is_same_game, standing_after }
+import ./piece { Piece }
+import ./pour { Pour }
+import ./progress { Progress }
+
+// A circle that has just closed stays on show, with its challenge, until the player moves on.
+pub type Tabletop { pub readonly standing: Standing, pub readonly closed_circle: Circle? = none }
+  // Any other method, even one that's added later, leaves the same dice in the same order.
+  claim every method except [judge, follow, begin_anew] { is_same_circle(@pieces(), old @pieces()) }
+
+spec fn is_same_circle(now: [Piece], before: [Piece]) -> Bool {
+  now == before or any seat in 0..before.size { now == before[seat..] + before[..seat] }
+}
+
+pub fn Tabletop.resume(saved: Progress) -> Tabletop {
+  claim if saved.circle() is some(circle) { is_same_circle(result.pieces(), circle.pieces) }
+
+  Tabletop { standing: saved.standing() else first_standing(first_rivals) }
+}
+
+pub fn Tabletop.pieces(self) -> [Piece] {
+  if @closed_circle is some(circle) { circle.pieces } else { @standing.pieces() }
+}
+
+pub fn Tabletop.judge(edit self, pour: Pour) {
+  spec before = old @pieces()
+
+  // No die is lost, and the only one that can join is the pour's, once its last pip has landed.
+  claim @pieces() == before
+    or (pour.pips_left == 0
+      and @pieces().size == before.size + 1
+      and before.is_prefix_of(@pieces())
+      and @pieces()[before.size].die.faces == pour.faces)
+
+  // It does join if it meets the challenge.
+  claim if old @closed_circle is none
+      and old @standing is :playing(challenge)
+      and pour.finished_die() is some(die) {
+    @closed_circle == challenge.close_with(die)
+  }
+
+  :playing(challenge) = @standing else return
+  die = pour.finished_die() else return
+  if @closed_circle is none { @closed_circle = challenge.close_with(die) }
+}
+
+pub fn Tabletop.move_on(edit self) {
+  claim if old @closed_circle is some(circle) { @standing == standing_after(circle) }
+  claim @closed_circle is none
+
+  circle = @closed_circle.take() else return
+  @standing = standing_after(circle)
+}
+
+// Takes up what another tab has saved, unless that's behind this one. Returns whether it did.
+pub fn Tabletop.follow(edit self, saved: Progress) -> Bool {
+  claim if result {
+    saved.standing() == @standing and @closed_circle is none
+  } else {
+    identical(self, old self)
+  }
+
+  // The player is only left with fewer dice if a new game was saved.
+  claim @pieces().size >= old @pieces().size or not is_same_game(old @pieces(), @pieces())
+
+  standing = saved.standing() else return false
+  is_behind = is_same_game(@pieces(), standing.pieces()) and standing.pieces().size < @pieces().size
+  if is_behind or standing == @standing { return false }
+  self = Tabletop { standing }
+  true
+}
+
+pub fn Tabletop.begin_anew(edit self, rivals: [Die]) {
+  self = Tabletop { standing: first_standing(rivals) }
+}
