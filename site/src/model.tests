@@ -53,3 +53,29 @@ pub fn opened(circle: [Die]) -> List<Die> {
 
   best
 }
+
+// For each die, the fewest single pips to move to reach one of these. It spreads out from them a
+// move at a time.
+pub fn moves_to(goals: [Die]) -> Map<Die, Int> {
+  var moves = Map.of(goals, die => (die, 0)), found: List<Die> = goals, done = 0
+  while done < found.size {
+    die = found[done]
+    for from in 0..6 {
+      if die.faces[from] == 0 { continue }
+      for to in 0..6 {
+        var faces = die.faces
+        faces[from] -= 1
+        faces[to] += 1
+        faces.sort()
+        next = Die { faces }
+        if moves.has(next) { continue }
+        moves[next] = moves[die] + 1
+        found.push(next)
+      }
+    }
+
+    done += 1
+  }
+
+  moves
+}

@@ -1,13 +1,15 @@
+import random
 import ./catalog { catalog }
 import ./die { ordinary }
 import ./ladder
+import ./model
 
-test "from any die, the hints reach one that works in just the number of moves promised" {
-  :playing(challenge) =
-    ladder.first_standing(ladder.first_rivals) else panic("a game begins with a challenge")
+fn check_hints(challenge: Challenge) {
+  fewest_moves = model.moves_to(model.answers(challenge.chain.map(piece => piece.die)))
   for start in catalog.dice {
     var plan = start
     plan.faces.swap(0, 4)
+    expect pips_from_answer(challenge, plan) == fewest_moves[start]
     for _ in 0..pips_from_answer(challenge, start) {
       expect challenge.close_with(plan) is none
       plan = after_move(plan, hint(challenge, plan) else panic("the hints ran out"))
@@ -15,6 +17,18 @@ test "from any die, the hints reach one that works in just the number of moves p
 
     expect challenge.close_with(plan) is not none
     expect hint(challenge, plan) is none
+  }
+}
+
+test "from any die, in each challenge of a game, the hints take the moves promised, and no way is shorter" {
+  set_time_limit(120s)
+  game = each(0..6)
+  rivals = if game == 0 { ladder.first_rivals } else { ladder.random_rivals(game, []) }
+  var rng = random.new(game), standing = ladder.first_standing(rivals)
+  while standing is :playing(challenge) {
+    check_hints(challenge)
+    die = challenge.answers[rng.below(challenge.answers.size)]
+    standing = ladder.standing_after(challenge.close_with(die) else panic("an answer closes it"))
   }
 }
 

@@ -1,5 +1,5 @@
 import test_tabs { BrowserTab, css, wait }
-import ./player { let_pips_land, open_game, pips_left, pour, text_of }
+import ./player { let_pips_land, open_game, pips_left, pour, resume_game, text_of }
 
 with test_tabs
 
@@ -45,6 +45,14 @@ test "after a miss, the hints mend that die a pip at a time" {
   expect text_of(tab, ".coach") == "A pip moved from face 5 to face 4. That leaves 1 pip to move."
   expect text_of(tab, ".tray span") == "2 2 2 3 5 7"
   tab.click("Hint")
+  expect text_of(tab, ".coach") == "This plan works. Now pour it!"
+}
+
+test "in the last challenge too, a miss takes as many hints as it was pips away" {
+  tab = resume_game(11)
+  pour(tab, [2, 1, 6, 1, 2])
+  expect text_of(tab, ".coach") == "That was 5 pips away from a die that works."
+  for _ in 0..5 { tab.click("Hint") }
   expect text_of(tab, ".coach") == "This plan works. Now pour it!"
 }
 
