@@ -46,3 +46,18 @@ test "the cues mark the last pip of each face but the sixth, and shift after a s
 }
 
 expect cues(Die { faces: [0, 7, 0, 14, 0, 0] }, Pour()) == [-1, 6, 6]
+
+test "pressing on the cues pours any die, wherever its blanks and its largest face are" {
+  for die in catalog.dice {
+    for face in 0..face_count {
+      var plan = die
+      plan.faces.swap(face, 5)
+      var pour = Pour()
+      while pour.pips_left > 0 {
+        if cues(plan, pour).has(pour.pips_landed() - 1) { pour.turn() } else { pour.land_pip() }
+      }
+
+      expect pour.finished_die() == plan
+    }
+  }
+}

@@ -29,6 +29,10 @@ pub fn Stream.new(pips_per_second: F64) -> Stream {
 pub fn Stream.turn(edit self) { @pour.turn() }
 
 pub fn Stream.advance(edit self, seconds: F64) {
+  // Time never turns the die, and only adds pips to the face that's up.
+  claim @pour.face_up == old @pour.face_up and @pour.pips_left <= old @pour.pips_left
+  claim every face, pips in old @pour.faces { face == @pour.face_up or @pour.faces[face] == pips }
+
   @beats += seconds * (if @pour.can_turn() { @pips_per_second } else { rush_per_second })
   while @pour.pips_left > 0 and @beats >= F64(@pour.pips_landed() + beats_to_fall) {
     @pour.land_pip()
