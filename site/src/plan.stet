@@ -39,9 +39,14 @@ fn pips_between(first: Die, second: Die) -> Int {
   claim result == pips_to_move(first.sorted().faces, second.sorted().faces)
   claim (result == 0) == first.is_twin_of(second)
 
-  goal = second.sorted()
+  surplus_over(first.sorted(), second.sorted())
+}
+
+fn surplus_over(die: Die, goal: Die) -> Int {
+  claim result == pips_to_move(die.faces, goal.faces)
+
   var surplus = 0
-  for rank, pips in first.sorted().faces { surplus += max(0, pips - goal.faces[rank]) }
+  for face in 0..face_count { surplus += max(0, die.faces[face] - goal.faces[face]) }
   surplus
 }
 
