@@ -65,6 +65,7 @@ pub fn pips_from_answer(challenge: Challenge, plan: Die) -> Int {
 
   answer = nearest_answer(challenge, plan)
   prove pips_between(plan, plan.sorted()) == 0
+  prove if challenge.close_with(plan) is not none { challenge.answers.has(plan.sorted()) }
   proof if plan.is_twin_of(answer) { twins_close_alike(challenge, answer, plan) }
   pips_between(plan, answer)
 }
