@@ -126,10 +126,6 @@ pub proof fn last_die_closes_the_rest(circle: Circle) {
   spec last = circle.pieces.size - 1
   claim Challenge.of(circle.pieces[..last]) is some(challenge)
     and challenge.close_with(circle.pieces[last].die) == circle
-
-  prove is_chain(circle.pieces[..last])
-  prove all_differ(circle.pieces[..last])
-  prove closes(circle.pieces[..last], circle.pieces[last].die)
 }
 
 // A challenge for each place where the circle could take another die. The first place is between
@@ -168,7 +164,7 @@ pub proof fn opens_wherever_there_is_room(circle: Circle, die: Die, seat: Int) {
   claim Challenge.of(circle.pieces[seat..] + circle.pieces[..seat]) is not none
 
   chain = circle.pieces[seat..] + circle.pieces[..seat]
-  prove is_chain(chain)
-  prove all_differ(chain)
-  prove closes(chain, die)
+
+  // These are the three things that a challenge needs.
+  prove is_chain(chain), all_differ(chain), closes(chain, die)
 }

@@ -106,8 +106,6 @@ pub proof fn twins_fare_alike(die: Die, twin: Die, rival: Die) {
   claim die.beats(rival) == twin.beats(rival)
   claim rival.beats(die) == rival.beats(twin)
 
-  losses_are_the_rivals_wins(die, rival)
-  losses_are_the_rivals_wins(twin, rival)
   prove higher_rolls(die, rival) == higher_rolls(twin, rival)
   prove higher_rolls(rival, die) == higher_rolls(rival, twin)
 }

@@ -60,9 +60,6 @@ proof fn sorting_helps(first: [Pips], second: [Pips], first_sorted: [Pips], seco
 proof fn reorders(die: Die, order: [Face]) {
   require is_permutation(order, [0, 1, 2, 3, 4, 5])
   claim is_permutation(in_order(die, order), die.faces)
-
-  permutation_map(order, [0, 1, 2, 3, 4, 5], face => die.faces[face])
-  prove in_order(die, [0, 1, 2, 3, 4, 5]) == die.faces
 }
 
 spec fn in_order(die: Die, order: [Face]) -> [Pips] { order.map(face => die.faces[face]) }
@@ -71,7 +68,6 @@ proof fn ranks_sort(die: Die, by_rank: [Face]) {
   require is_permutation(by_rank, [0, 1, 2, 3, 4, 5]) and is_rising(in_order(die, by_rank))
   claim in_order(die, by_rank) == die.sorted().faces
 
-  reorders(die, by_rank)
   permutation_sorted(in_order(die, by_rank), die.sorted().faces, (x, y) => x < y)
 }
 
