@@ -12,6 +12,9 @@ test "a game that was saved without its places comes back whole" {
   ) == "rose cobalt ruby toffee jade mint lime sky ember lilac honey pearl"
 }
 
+// A target that's off by one would spoil only a few saves, which those three could miss.
+expect targets == [36, 30, 24, 18, 13, 9, 6, 4, 1]
+
 fn restored(dice: Str) -> Text {
   order_of(dice.words().list().map(digits => die_of(digits))).map(color => color.name).join(" ")
 }
