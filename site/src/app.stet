@@ -13,7 +13,6 @@ import ./presses
 import ./ring { Ring }
 import ./saves
 import ./scorecard { Scorecard }
-import ./stream { Stream }
 import ./tabletop { Tabletop }
 
 // A die joins the circle only by being poured. tabletop.stet proves that it takes a finished pour,

@@ -67,6 +67,9 @@ pub fn challenge_between(rivals: [Die]) -> Challenge? {
 
 // How far the number of dice that would meet a challenge is from the number that's wanted.
 fn distance_from_target(challenge: Challenge) -> Int {
+  spec target = answers_wanted(challenge.chain.size + 1)
+  claim result == max(challenge.answers.size - target, target - challenge.answers.size)
+
   (challenge.answers.size - answers_wanted(challenge.circle_size())).abs()
 }
 

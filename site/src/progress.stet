@@ -38,6 +38,13 @@ pub fn Progress.keep(edit self, circle: Circle) {
     @history == old @history and @order == old @order
   }
 
+  // A saved circle never shrinks, or turns into another game's.
+  claim if old @circle() is some(was) {
+    @circle() is some(now)
+      and now.pieces.size >= was.pieces.size
+      and is_same_game(was.pieces, now.pieces)
+  }
+
   @longest_circle = max(@longest_circle, circle.pieces.size)
   pieces = @pieces()
   if pieces.size >= circle.pieces.size or not is_same_game(pieces, circle.pieces) { return }
