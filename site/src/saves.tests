@@ -150,3 +150,35 @@ test "a tab that missed a longer circle takes it up, and doesn't save its own ov
   if each(true, false) { tab.reload() }
   expect text_of(tab, ".vacant b") == "Rose"
 }
+
+test "New game asks about a circle that this tab hadn't heard of" {
+  tab = open_game()
+  tab.store(:local, "progress", saved_game(7), is_heard: false)
+  tab.click("New game")
+  expect text_of(tab, ".vacant b") == "Rose"
+  is_given_up = each(false, true)
+  tab.click(if is_given_up { "Give it up" } else { "Keep it" })
+  tab.reload()
+  expect text_of(tab, ".vacant b") == (if is_given_up { "Honey" } else { "Rose" })
+}
+
+test "a question that was left open doesn't give up the dice that another tab has poured since" {
+  (first, second) = (resume_game(3), open_game())
+  first.click("New game")
+  pour(second, [2, 2, 2, 5, 5])
+  first.click("Give it up")
+  expect second.count(css(".seat:not(.vacant)")) == 4
+
+  // It's asked again, and this time it's about the four.
+  first.click("Give it up")
+  expect text_of(second, ".vacant b") == "Honey"
+}
+
+test "Play again takes up a game that another tab has already begun" {
+  tab = resume_game(12)
+  dice = `{"faces":[1,1,4,5,5,5]},{"faces":[3,3,3,4,4,4]},{"faces":[2,2,2,3,6,6]}`
+  tab.store(:local, "progress", `{"history":[` + dice + "]}", is_heard: false)
+  tab.click("Play again with new rivals")
+  if each(false, true) { tab.reload() }
+  expect text_of(tab, ".vacant b") == "Mint"
+}
