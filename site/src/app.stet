@@ -43,7 +43,7 @@ claim never uses Storage.set except [
 ]
 
 // An unfinished circle is never given up without asking.
-claim before game.begin_anew() {
+claim before game.begin_anew(_) {
   dialog.confirm returned true
     or game.has_circle_to_lose returned false
     or game.is_over returned true

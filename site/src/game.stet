@@ -130,12 +130,12 @@ pub fn abandon_pour() {
 }
 
 pub fn play_again() {
-  if is_over() { begin_anew() }
+  if is_over() { begin_anew(saves.progress.circle()) }
 }
 
-pub fn begin_anew() {
+pub fn begin_anew(given_up: Circle?) {
   rivals = ladder.random_rivals(Random.below(1_000_000), @pieces)
-  saves.begin_game(rivals)
+  saves.begin_game(rivals, given_up)
   @tabletop.begin_anew(rivals)
   clear_bench()
 }

@@ -44,8 +44,9 @@ pub view Masthead() {
 action ask_for_new_game() {
   skip if running
 
+  at_stake = saves.progress.circle()
   if game.has_circle_to_lose() and not await agrees_to_give_up() { return }
-  game.begin_anew()
+  game.begin_anew(at_stake)
   Window.focus("pour")
 }
 

@@ -58,6 +58,15 @@ pub fn Progress.keep(edit self, circle: Circle) {
   proof closes_again(circle)
 }
 
+// `given_up` is the circle that was saved when the player chose to start over. Another tab may have
+// saved since, or this one may not have heard.
+pub fn Progress.begin_game(edit self, rivals: [Die], given_up: Circle?) {
+  // No other circle is ever cleared away.
+  claim if old @circle() is some(was) and given_up != was { identical(self, old self) }
+
+  self = Progress { history: rivals, longest_circle: @longest_circle }
+}
+
 fn history_of(circle: Circle) -> List<Die> {
   claim every piece in circle.pieces { result.get(Int(piece.color)) == piece.die }
 

@@ -26,12 +26,8 @@ pub fn count(pours: Size = 0, hints: Size = 0) {
 
 pub fn keep(circle: Circle) { @progress_slot.change(it => it.keep(circle)) }
 
-pub fn begin_game(rivals: [Die]) {
-  @progress_slot.change(it => it = Progress {
-    history: rivals,
-    order: [],
-    longest_circle: it.longest_circle,
-  })
+pub fn begin_game(rivals: [Die], given_up: Circle?) {
+  @progress_slot.change(it => it.begin_game(rivals, given_up))
 }
 
 pub fn set_pace(pace: Pace) { @settings_slot.change(it => it.pace = pace) }
