@@ -38,7 +38,7 @@ pub live has_working_plan = circle_closed_by(sketch.planned) is not none
 
 pub live next_standing = @closed_circle.map(circle => ladder.standing_after(circle))
 
-pub fn has_circle_to_lose() -> Bool { @pieces.size > 2 }
+pub fn has_circle_to_lose() -> Bool { @pieces.size > 2 or saves.progress.circle() is not none }
 
 fn is_over() -> Bool { @standing is :finished(_) }
 
@@ -130,14 +130,16 @@ pub fn abandon_pour() {
 }
 
 pub fn play_again() {
-  if is_over() { begin_anew(saves.progress.circle()) }
+  if is_over() { _ = begin_anew(saves.progress.circle()) }
 }
 
-pub fn begin_anew(given_up: Circle?) {
+// Returns false if some other circle has been saved, which this tab then takes up.
+pub fn begin_anew(given_up: Circle?) -> Bool {
   rivals = ladder.random_rivals(Random.below(1_000_000), @pieces)
-  saves.begin_game(rivals, given_up)
+  if not saves.begin_game(rivals, given_up) { return false }
   @tabletop.begin_anew(rivals)
   clear_bench()
+  true
 }
 
 task follow_other_tabs {

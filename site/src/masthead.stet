@@ -44,9 +44,13 @@ pub view Masthead() {
 action ask_for_new_game() {
   skip if running
 
-  at_stake = saves.progress.circle()
-  if game.has_circle_to_lose() and not await agrees_to_give_up() { return }
-  game.begin_anew(at_stake)
+  // If another tab's circle turns out to be at stake, the player is asked about that one.
+  loop {
+    at_stake = saves.progress.circle()
+    if game.has_circle_to_lose() and not await agrees_to_give_up() { return }
+    if game.begin_anew(at_stake) { break }
+  }
+
   Window.focus("pour")
 }
 

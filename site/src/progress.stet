@@ -59,12 +59,17 @@ pub fn Progress.keep(edit self, circle: Circle) {
 }
 
 // `given_up` is the circle that was saved when the player chose to start over. Another tab may have
-// saved since, or this one may not have heard.
-pub fn Progress.begin_game(edit self, rivals: [Die], given_up: Circle?) {
+// saved since, or this one may not have heard. Returns whether the game began.
+pub fn Progress.begin_game(edit self, rivals: [Die], given_up: Circle?) -> Bool {
   // No other circle is ever cleared away.
   claim if old @circle() is some(was) and given_up != was { identical(self, old self) }
 
+  claim result == (old @circle() is none or old @circle() == given_up)
+  claim if result { @history == rivals and @order.is_empty() }
+
+  if @circle() is some(saved) and given_up != saved { return false }
   self = Progress { history: rivals, longest_circle: @longest_circle }
+  true
 }
 
 fn history_of(circle: Circle) -> List<Die> {

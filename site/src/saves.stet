@@ -26,7 +26,7 @@ pub fn count(pours: Size = 0, hints: Size = 0) {
 
 pub fn keep(circle: Circle) { @progress_slot.change(it => it.keep(circle)) }
 
-pub fn begin_game(rivals: [Die], given_up: Circle?) {
+pub fn begin_game(rivals: [Die], given_up: Circle?) -> Bool {
   @progress_slot.change(it => it.begin_game(rivals, given_up))
 }
 
