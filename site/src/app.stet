@@ -53,7 +53,7 @@ claim before game.begin_anew(_) {
 }
 
 view Page() {
-  <div class="table-top dark" on.keydown={hear_key(event)}>
+  <div class="table-top dark" on.keydown={hear_key(event)} on.click={presses.note_click(event)}>
     <Masthead/>
     match game.standing {
       :playing(challenge) => <Workshop challenge={challenge}/>
@@ -75,6 +75,11 @@ view Workshop(challenge: Challenge) {
 view CircleSoFar(challenge: Challenge) {
   var chosen: Link? = none
 
+  fn close_duel() {
+    @chosen = none
+    presses.leave_dialog()
+  }
+
   <section class="circle-so-far panel">
     <h3>"Your circle"</h3>
     <p>
@@ -91,11 +96,11 @@ view CircleSoFar(challenge: Challenge) {
     <Scorecard/>
   </section>
   if @chosen is some(link) {
-    <dialog.Dialog aria-label="Two dice from the circle" on.close={@chosen = none}>
+    <dialog.Dialog aria-label="Two dice from the circle" on.close={close_duel()}>
       <Duel link={link}/>
       <button
         on.click={
-          @chosen = none
+          close_duel()
           presses.return_focus(event)
         }
       >

@@ -4,7 +4,12 @@ import ./die { pip_total }
 import ./presses
 
 pub view Help(on.close) {
-  <dialog.Dialog aria-label="How to play" on.close={on.close()}>
+  fn close() {
+    on.close()
+    presses.leave_dialog()
+  }
+
+  <dialog.Dialog aria-label="How to play" on.close={close()}>
     <h2>"Rock, paper, scissors, with dice"</h2>
     <p>
       "Three dice can be made so that each usually beats the next, and the last beats the first. "
@@ -32,7 +37,7 @@ pub view Help(on.close) {
     <button
       class="primary"
       on.click={
-        on.close()
+        close()
         presses.return_focus(event)
       }
     >

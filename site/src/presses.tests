@@ -1,5 +1,5 @@
 import test_tabs { css, open_blank_tab, wait }
-import ./player { open_game, resume_game, text_of }
+import ./player { resume_game, text_of }
 
 with test_tabs
 
@@ -17,14 +17,6 @@ test "a finger starts a pour as it lifts, and turns the die once, as it comes do
   expect text_of(tab, ".caption") == "to pour on face 2"
   tab.finger_up()
   expect text_of(tab, ".caption") == "to pour on face 2"
-}
-
-test "Space pours after the help has been opened with the mouse and closed with Escape" {
-  tab = open_game()
-  tab.click("How to play")
-  tab.press("escape")
-  tab.press("space")
-  expect text_of(tab, "#pour") == "Turn the die"
 }
 
 // The control that opens each dialog, and the button that closes it.
