@@ -182,3 +182,11 @@ test "Play again takes up a game that another tab has already begun" {
   if each(false, true) { tab.reload() }
   expect text_of(tab, ".vacant b") == "Mint"
 }
+
+test "a save whose counts can go no higher can still be played" {
+  tab = open_game()
+  tab.store(:local, "progress", `{"pours": 72057594037927936, "hints": 72057594037927936}`)
+  tab.click("Hint")
+  pour(tab, [3, 3, 3, 4, 4])
+  expect text_of(tab, ".scorecard dd") == "72057594037927936 72057594037927936 3"
+}
