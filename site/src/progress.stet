@@ -21,9 +21,11 @@ Progress is Json
 
 pub fn Progress.count(edit self, pours: Size, hints: Size) {
   claim self == Progress { ..old self, pours: @pours, hints: @hints }
+  claim @pours == min(old @pours + pours, Size.largest())
+  claim @hints == min(old @hints + hints, Size.largest())
 
-  @pours += pours
-  @hints += hints
+  @pours.add_capped(pours)
+  @hints.add_capped(hints)
 }
 
 // A tab may have missed another's save, so this only replaces a shorter circle of the same game.
