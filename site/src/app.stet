@@ -53,7 +53,12 @@ claim before game.begin_anew(_) {
 }
 
 view Page() {
-  <div class="table-top dark" on.keydown={hear_key(event)} on.click={presses.note_click(event)}>
+  <div
+    class="table-top dark"
+    role="presentation"
+    on.keydown={hear_key(event)}
+    on.click={presses.note_click(event)}
+  >
     <Masthead/>
     match game.standing {
       :playing(challenge) => <Workshop challenge={challenge}/>
