@@ -33,6 +33,7 @@ claim before saves.keep(circle) {
 claim never uses Tabletop.begin_anew except [game.begin_anew]
 claim never uses saves.begin_game except [game.begin_anew]
 claim never uses game.begin_anew except [masthead.ask_for_new_game, game.play_again]
+claim never uses game.play_again except [Finale]
 
 // The table is only cleared once the save has been, so a circle that was spared is taken up.
 claim before Tabletop.begin_anew(_, _) { saves.begin_game returned true }

@@ -17,6 +17,7 @@ spec fn is_same_circle(now: [Piece], before: [Piece]) -> Bool {
 
 pub fn Tabletop.resume(saved: Progress) -> Tabletop {
   claim if saved.circle() is some(circle) { is_same_circle(result.pieces(), circle.pieces) }
+  claim if saved.standing() is some(standing) { result.standing == standing }
 
   Tabletop { standing: saved.standing() else first_standing(first_rivals) }
 }
@@ -65,6 +66,13 @@ pub fn Tabletop.follow(edit self, saved: Progress) -> Bool {
 
   // The player is only left with fewer dice if a new game was saved.
   claim @pieces().size >= old @pieces().size or not is_same_game(old @pieces(), @pieces())
+
+  // A longer circle, or another game, is always taken up.
+  claim if saved.standing() is some(theirs)
+      and (theirs.pieces().size > old @pieces().size
+        or not is_same_game(old @pieces(), theirs.pieces())) {
+    @standing == theirs
+  }
 
   standing = saved.standing() else return false
   is_behind = is_same_game(@pieces(), standing.pieces()) and standing.pieces().size < @pieces().size
