@@ -26,3 +26,21 @@ test "a finished circle stays until the player gives it up" {
   tab.click("Play again with new rivals")
   expect text_of(tab, ".seat b") == "Ruby Sky Honey"
 }
+
+test "Play again asks before it clears the twelve dice away" {
+  tab = resume_game(12)
+  twelve = text_of(tab, ".seat")
+  tab.click("Play again with new rivals")
+  expect tab.is_visible("Give up this circle?")
+  if each(false, true) { tab.press("escape") } else { tab.click("Keep it") }
+  expect text_of(tab, ".seat") == twelve
+  tab.reload()
+  expect text_of(tab, ".seat") == twelve
+
+  tab.click("Play again with new rivals")
+  tab.click("Give it up")
+  expect text_of(tab, ".seat b") == "Ruby Sky Honey"
+  expect not text_of(tab, ".seat span").starts_with("2 2 2 3 6 6 1 1 4 5 5 5")
+  tab.press("space")
+  expect text_of(tab, "#pour") == "Turn the die"
+}
