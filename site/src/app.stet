@@ -46,11 +46,9 @@ claim never uses Storage.set except [
   saves.toggle_sound,
 ]
 
-// An unfinished circle is never given up without asking.
+// A circle is never given up without asking, finished or not.
 claim before game.begin_anew(_) {
-  dialog.confirm returned true
-    or game.has_circle_to_lose returned false
-    or game.is_over returned true
+  dialog.confirm returned true or game.has_circle_to_lose returned false
 }
 
 view Page() {
