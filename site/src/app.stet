@@ -8,6 +8,7 @@ import ./finale { Finale }
 import ./game
 import ./goals { Goals }
 import ./masthead { Masthead }
+import ./new_game
 import ./pour { Pour }
 import ./presses
 import ./ring { Ring }
@@ -32,8 +33,8 @@ claim before saves.keep(circle) {
 // Only a new game takes dice away, and only New game and the finale's button begin one.
 claim never uses Tabletop.begin_anew except [game.begin_anew]
 claim never uses saves.begin_game except [game.begin_anew]
-claim never uses game.begin_anew except [masthead.ask_for_new_game, game.play_again]
-claim never uses game.play_again except [Finale]
+claim never uses game.begin_anew except [new_game.ask]
+claim never uses new_game.ask except [Masthead, Finale]
 
 // The table is only cleared once the save has been, so a circle that was spared is taken up.
 claim before Tabletop.begin_anew(_, _) { saves.begin_game returned true }

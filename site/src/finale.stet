@@ -1,7 +1,7 @@
 // The end of a game, with the whole circle laid out to try on a friend.
 import ./circle { Circle }
 import ./duel { Duel, Link }
-import ./game
+import ./new_game
 import ./ring { Ring }
 import ./scorecard { Scorecard }
 
@@ -17,7 +17,7 @@ pub view Finale(circle: Circle) {
     <section class="panel">
       <Duel link={@chosen}/>
       <Scorecard/>
-      <button on.click={game.play_again()}>"Play again with new rivals"</button>
+      <button on.click={new_game.ask()}>"Play again with new rivals"</button>
     </section>
   </main>
 }

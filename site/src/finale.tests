@@ -24,6 +24,7 @@ test "a finished circle stays until the player gives it up" {
   tab.reload()
   expect tab.count(css(".seat")) == 12
   tab.click("Play again with new rivals")
+  tab.click("Give it up")
   expect text_of(tab, ".seat b") == "Ruby Sky Honey"
 }
 

@@ -40,8 +40,6 @@ pub live next_standing = @closed_circle.map(circle => ladder.standing_after(circ
 
 pub fn has_circle_to_lose() -> Bool { @pieces.size > 2 or saves.progress.circle() is not none }
 
-fn is_over() -> Bool { @standing is :finished(_) }
-
 fn circle_closed_by(die: Die?) -> Circle? {
   :playing(challenge) = @standing else return none
   challenge.close_with(try die)
@@ -127,10 +125,6 @@ pub fn take_hint(challenge: Challenge) {
 
 pub fn abandon_pour() {
   if @is_pouring { refill_funnel() }
-}
-
-pub fn play_again() {
-  if is_over() { _ = begin_anew(saves.progress.circle()) }
 }
 
 // Returns false if some other circle has been saved, which this tab then takes up.

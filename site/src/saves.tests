@@ -174,13 +174,29 @@ test "a question that was left open doesn't give up the dice that another tab ha
   expect text_of(second, ".vacant b") == "Honey"
 }
 
-test "Play again takes up a game that another tab has already begun" {
+test "Play again takes up a game that another tab has already begun, and asks about that one" {
   tab = resume_game(12)
   dice = `{"faces":[1,1,4,5,5,5]},{"faces":[3,3,3,4,4,4]},{"faces":[2,2,2,3,6,6]}`
   tab.store(:local, "progress", `{"history":[` + dice + "]}", is_heard: false)
   tab.click("Play again with new rivals")
-  if each(false, true) { tab.reload() }
+  tab.click("Give it up")
   expect text_of(tab, ".vacant b") == "Mint"
+
+  is_given_up = each(false, true)
+  tab.click(if is_given_up { "Give it up" } else { "Keep it" })
+  if each(false, true) { tab.reload() }
+  expect text_of(tab, ".vacant b") == (if is_given_up { "Honey" } else { "Mint" })
+}
+
+test "Play again's question outlasts the finale, as New game's does" {
+  (first, second) = (resume_game(12), open_game())
+  first.click(each("New game", "Play again with new rivals"))
+  second.click("New game")
+  second.click("Give it up")
+  rivals = text_of(second, ".seat span")
+  first.click("Give it up")
+  expect text_of(second, ".seat span") != rivals
+  expect first.is_focused(css("#pour"))
 }
 
 test "a save whose counts can go no higher can still be played" {
