@@ -47,10 +47,12 @@ claim never uses Storage.set except [
   saves.toggle_sound,
 ]
 
-// A circle is never given up without asking, finished or not.
+// A circle is never given up without asking, finished or not, on the table or in the save.
 claim before game.begin_anew(_) {
-  dialog.confirm returned true or game.has_circle_to_lose returned false
+  dialog.confirm returned true or Tabletop.has_poured_die returned false
 }
+
+claim before saves.begin_game(_, given_up) { dialog.confirm returned true or given_up is none }
 
 view Page() {
   <div

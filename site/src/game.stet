@@ -38,7 +38,9 @@ pub live has_working_plan = circle_closed_by(sketch.planned) is not none
 
 pub live next_standing = @closed_circle.map(circle => ladder.standing_after(circle))
 
-pub fn has_circle_to_lose() -> Bool { @pieces.size > 2 or saves.progress.circle() is not none }
+pub fn has_circle_to_lose(saved: Circle?) -> Bool {
+  @tabletop.has_poured_die() or saved is not none
+}
 
 fn circle_closed_by(die: Die?) -> Circle? {
   :playing(challenge) = @standing else return none

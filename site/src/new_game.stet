@@ -9,7 +9,7 @@ pub action ask() {
   // If another tab's circle turns out to be at stake, the player is asked about that one.
   loop {
     at_stake = saves.progress.circle()
-    if game.has_circle_to_lose() and not await agrees_to_give_up() { return }
+    if game.has_circle_to_lose(at_stake) and not await agrees_to_give_up() { return }
     if game.begin_anew(at_stake) { break }
   }
 

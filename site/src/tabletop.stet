@@ -26,6 +26,12 @@ pub fn Tabletop.pieces(self) -> [Piece] {
   if @closed_circle is some(circle) { circle.pieces } else { @standing.pieces() }
 }
 
+pub fn Tabletop.has_poured_die(self) -> Bool {
+  claim result == any piece in @pieces() { piece.color is not :ruby | :sky }
+
+  @pieces().size > 2
+}
+
 pub fn Tabletop.judge(edit self, pour: Pour) {
   spec before = old @pieces()
 
