@@ -1,5 +1,5 @@
 import test_tabs { css }
-import ./player { pour, resume_game, text_of }
+import ./player { dice_on, pour, resume_game, text_of }
 
 with test_tabs
 
@@ -44,4 +44,14 @@ test "Play again asks before it clears the twelve dice away" {
   expect not text_of(tab, ".seat span").starts_with("2 2 2 3 6 6 1 1 4 5 5 5")
   tab.press("space")
   expect text_of(tab, "#pour") == "Turn the die"
+}
+
+test "Escape and Space at the finale leave the twelve dice" {
+  tab = resume_game(11)
+  pour(tab, [4, 4, 4, 4, 4])
+  twelve = dice_on(tab)
+  tab.click("See the whole circle")
+  tab.press("escape")
+  tab.press("space")
+  expect twelve.size == 12 and dice_on(tab) == twelve
 }

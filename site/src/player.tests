@@ -19,6 +19,9 @@ pub fn open_game_with_sound() -> BrowserTab {
 
 pub fn text_of(tab: BrowserTab, selector: Str) -> Text { tab.texts(css(selector)).join(" ") }
 
+// Each die's name and faces, wherever it sits.
+pub fn dice_on(tab: BrowserTab) -> List<Text> { tab.texts(css(".seat:not(.vacant)")).sorted() }
+
 pub fn pips_left(tab: BrowserTab) -> Int {
   text_of(tab, ".supply").to_int() else panic("the funnel shows no number")
 }
