@@ -7,6 +7,7 @@ import ./duel { Duel, Link }
 import ./finale { Finale }
 import ./game
 import ./goals { Goals }
+import ./in_play
 import ./masthead { Masthead }
 import ./new_game
 import ./pour { Pour }
@@ -23,7 +24,7 @@ claim never uses Tabletop.judge except [game.run_stream]
 
 // The only other dice are saved ones, which are read as the page opens or when another tab saves.
 // A circle is only saved if a pour has just closed it.
-claim never uses Tabletop.resume except [game.tabletop]
+claim never uses Tabletop.resume except [in_play.tabletop]
 claim never uses Tabletop.follow except [game.follow_other_tabs]
 
 claim before saves.keep(circle) {

@@ -1,26 +1,25 @@
 // The state of the game, and what the player can do to it.
 import ./circle { Challenge, Circle }
 import ./die { Die, Pips, ordinary }
+import ./in_play
 import ./ladder
 import ./piece { Piece }
 import ./saves
 import ./sketch
 import ./sound
 import ./stream { Stream }
-import ./tabletop { Tabletop }
 
 // A press that just misses the last pip mustn't sweep the result away, so a die first has to set.
 const time_to_set = 700ms
 
 pub type Phase = ready | pouring | setting | judged
 
-var tabletop = Tabletop.resume(saves.progress)
 pub var phase = Phase.ready
 pub var stream = Stream(0.0)
 
-pub live standing = @tabletop.standing
-pub live closed_circle = @tabletop.closed_circle
-pub live pieces: List<Piece> = @tabletop.pieces()
+pub live standing = in_play.now.standing
+pub live closed_circle = in_play.now.closed_circle
+pub live pieces: List<Piece> = in_play.now.pieces()
 pub live is_pouring = @phase == :pouring
 pub live poured = @stream.pour.finished_die()
 
@@ -39,7 +38,7 @@ pub live has_working_plan = circle_closed_by(sketch.planned) is not none
 pub live next_standing = @closed_circle.map(circle => ladder.standing_after(circle))
 
 pub fn has_circle_to_lose(saved: Circle?) -> Bool {
-  @tabletop.has_poured_die() or saved is not none
+  in_play.now.has_poured_die() or saved is not none
 }
 
 fn circle_closed_by(die: Die?) -> Circle? {
@@ -98,7 +97,7 @@ fn let_flow(seconds: F64) {
 }
 
 fn finish_die() {
-  @tabletop.judge(@stream.pour)
+  in_play.judge(@stream.pour)
   if @closed_circle is some(circle) {
     saves.keep(circle)
     sound.fanfare(circle.pieces.size)
@@ -109,7 +108,7 @@ fn finish_die() {
 
 fn move_on() {
   if @closed_circle is none { return refill_funnel() }
-  @tabletop.move_on()
+  in_play.move_on()
   clear_bench()
 }
 
@@ -133,7 +132,7 @@ pub fn abandon_pour() {
 pub fn begin_anew(given_up: Circle?) -> Bool {
   rivals = ladder.random_rivals(Random.below(1_000_000), @pieces)
   if not saves.begin_game(rivals, given_up) { return false }
-  @tabletop.begin_anew(rivals)
+  in_play.begin_anew(rivals)
   clear_bench()
   true
 }
@@ -141,7 +140,7 @@ pub fn begin_anew(given_up: Circle?) -> Bool {
 task follow_other_tabs {
   restart on saves.outside_changes
 
-  if @tabletop.follow(saves.progress) { clear_bench() }
+  if in_play.follow_save() { clear_bench() }
 }
 
 fn clear_bench() {

@@ -1,0 +1,17 @@
+// The page's one table. Only a var's own file can assign to it, so the rest of the page can't put
+// another table in its place, around the claims on its methods. Keep this file to plain calls.
+import ./die { Die }
+import ./pour { Pour }
+import ./saves
+import ./tabletop { Tabletop }
+
+var tabletop = Tabletop.resume(saves.progress)
+pub live now = @tabletop
+
+pub fn judge(pour: Pour) { @tabletop.judge(pour) }
+
+pub fn move_on() { @tabletop.move_on() }
+
+pub fn follow_save() -> Bool { @tabletop.follow(saves.progress) }
+
+pub fn begin_anew(rivals: [Die]) { @tabletop.begin_anew(rivals) }
