@@ -34,13 +34,16 @@ pub fn let_pips_land(tab: BrowserTab, pips: Int) {
 // Pours these five faces, and waits until the sixth has had the rest and the die has set.
 pub fn pour(tab: BrowserTab, faces: [Int; 5]) {
   tab.press("space")
+  turn_after_each(tab, faces)
+  let_pips_land(tab, pips_left(tab))
+  wait(1s)
+}
+
+pub fn turn_after_each(tab: BrowserTab, faces: [Int; 5]) {
   for pips in faces {
     let_pips_land(tab, pips)
     tab.press("space")
   }
-
-  let_pips_land(tab, pips_left(tab))
-  wait(1s)
 }
 
 // The dice of one whole game, in the order that they're made.
@@ -51,8 +54,10 @@ pub const whole_game: [[Pips; 6]; 12] = [
 ]
 
 // It has no places, like a save from before those were kept.
-pub fn saved_game(dice: Int) -> Text {
-  history = whole_game[..dice].map(faces => "\{\"faces\": {json.encode(faces)}}").join(",")
+pub fn saved_game(dice: Int) -> Text { save_of(whole_game[..dice]) }
+
+pub fn save_of(dice: [[Pips; 6]]) -> Text {
+  history = dice.map(faces => "\{\"faces\": {json.encode(faces)}}").join(",")
   "\{\"history\": [{history}]}"
 }
 
