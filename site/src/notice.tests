@@ -1,4 +1,5 @@
 import test_tabs { BrowserTab, becomes_true }
+import ./die { Pips }
 import ./player {
   dice_on, open_game, pour, resume_game, save_of, text_of, turn_after_each, whole_game,
 }
@@ -56,4 +57,48 @@ test "a new game that only changes the rivals brings no question and no notice" 
   expect not second.is_visible("Give up this circle?")
   expect dice_on(first) != rivals and dice_on(first) == dice_on(second)
   expect notice(first) == "" and notice(second) == ""
+}
+
+// Games that part ways at each die. Each is a list of dice in the order that they were made.
+const games: List<List<[Pips; 6]>> = [
+  whole_game[..2],
+  whole_game[..3],
+  whole_game[..2] + [[4, 3, 4, 3, 4, 3]],
+  whole_game[..5],
+  // Lilac sits before Mint, though it's the younger.
+  whole_game[..3] + [[6, 5, 5, 2, 2, 1], [2, 3, 4, 4, 4, 4]],
+  // 3 3 3 4 4 4 is here too, but in another color.
+  whole_game[..2] + [[1, 4, 4, 4, 4, 4], [2, 2, 2, 5, 5, 5], [3, 3, 3, 4, 4, 4]],
+  // Other rivals, with the same Honey and with none.
+  [[2, 2, 2, 2, 6, 7], [1, 1, 4, 5, 5, 5], [3, 3, 3, 4, 4, 4]],
+  [[2, 2, 2, 2, 6, 7], [1, 1, 4, 5, 5, 5]],
+]
+
+fn faces_of(tab: BrowserTab, name: Str) -> Text {
+  text_of(tab, ".seat.color-{name.lower_ascii()}:not(.vacant) span")
+}
+
+test "whatever another tab saves, the notice tells of just what has gone from the ring" {
+  set_time_limit(120s)
+  mine = games[each(0..games.size)]
+  tab = open_game()
+  tab.store(:local, "progress", save_of(mine))
+  expect dice_on(tab).size == mine.size
+
+  names = ["Ruby", "Sky", "Honey", "Mint", "Lilac"][..mine.size]
+  before = names.map(name => faces_of(tab, name))
+  tab.store(:local, "progress", save_of(games[each(0..games.size)]))
+  after = names.map(name => faces_of(tab, name))
+
+  var expected = ""
+  for at in reverse 2..names.size {
+    if before[..2] != after[..2] {
+      expected = cleared_away
+    } else if before[at] != after[at] {
+      expected =
+        "Another tab got there first, so your {names[at]} ({before[at]}) has been replaced."
+    }
+  }
+
+  expect notice(tab) == expected
 }
