@@ -10,6 +10,7 @@ import ./goals { Goals }
 import ./in_play
 import ./masthead { Masthead }
 import ./new_game
+import ./notice { Notice }
 import ./pour { Pour }
 import ./presses
 import ./ring { Ring }
@@ -40,6 +41,9 @@ claim never uses new_game.ask except [Masthead, Finale]
 // The table is only cleared once the save has been, so a circle that was spared is taken up.
 claim before Tabletop.begin_anew(_, _) { saves.begin_game returned true }
 
+// Short of a new game, the player is told of a loss until they dismiss it or start a pour.
+claim never uses Tabletop.dismiss_loss except [Notice, game.start_pour]
+
 claim never uses Storage.set except [
   saves.keep,
   saves.begin_game,
@@ -63,6 +67,7 @@ view Page() {
     on.click={presses.note_click(event)}
   >
     <Masthead/>
+    <Notice/>
     match game.standing {
       :playing(challenge) => <Workshop challenge={challenge}/>
       :finished(circle) => <Finale circle={circle} key={circle}/>

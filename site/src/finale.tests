@@ -41,6 +41,7 @@ test "Play again asks before it clears the twelve dice away" {
   tab.click("Play again with new rivals")
   tab.click("Give it up")
   expect text_of(tab, ".seat b") == "Ruby Sky Honey"
+  expect text_of(tab, ".notice") == ""
   expect not text_of(tab, ".seat span").starts_with("2 2 2 3 6 6 1 1 4 5 5 5")
   tab.press("space")
   expect text_of(tab, "#pour") == "Turn the die"

@@ -61,6 +61,7 @@ fn start_pour(challenge: Challenge) {
   @stream = Stream(saves.settings.pace.pips_per_second(challenge.circle_size()))
   @phase = :pouring
   sketch.let_go()
+  in_play.dismiss_loss()
   saves.count(pours: 1)
   sound.knock()
   run_stream()

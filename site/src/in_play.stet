@@ -14,4 +14,6 @@ pub fn move_on() { @tabletop.move_on() }
 
 pub fn follow_save() -> Bool { @tabletop.follow(saves.progress) }
 
+pub fn dismiss_loss() { @tabletop.dismiss_loss() }
+
 pub fn begin_anew(rivals: [Die]) { @tabletop.begin_anew(rivals) }

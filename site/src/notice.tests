@@ -1,4 +1,4 @@
-import test_tabs { BrowserTab, becomes_true }
+import test_tabs { BrowserTab, becomes_true, wait }
 import ./die { Pips }
 import ./player {
   dice_on, open_game, pour, resume_game, save_of, text_of, turn_after_each, whole_game,
@@ -66,7 +66,7 @@ const games: List<List<[Pips; 6]>> = [
   whole_game[..2] + [[4, 3, 4, 3, 4, 3]],
   whole_game[..5],
   // Lilac sits before Mint, though it's the younger.
-  whole_game[..3] + [[6, 5, 5, 2, 2, 1], [2, 3, 4, 4, 4, 4]],
+  whole_game[..3] + [[6, 5, 5, 2, 2, 1], [0, 3, 3, 3, 3, 9]],
   // 3 3 3 4 4 4 is here too, but in another color.
   whole_game[..2] + [[1, 4, 4, 4, 4, 4], [2, 2, 2, 5, 5, 5], [3, 3, 3, 4, 4, 4]],
   // Other rivals, with the same Honey and with none.
@@ -74,31 +74,98 @@ const games: List<List<[Pips; 6]>> = [
   [[2, 2, 2, 2, 6, 7], [1, 1, 4, 5, 5, 5]],
 ]
 
+const names: List<Text> = ["Ruby", "Sky", "Honey", "Mint", "Lilac"]
+
 fn faces_of(tab: BrowserTab, name: Str) -> Text {
   text_of(tab, ".seat.color-{name.lower_ascii()}:not(.vacant) span")
 }
 
-test "whatever another tab saves, the notice tells of just what has gone from the ring" {
-  set_time_limit(120s)
-  mine = games[each(0..games.size)]
-  tab = open_game()
-  tab.store(:local, "progress", save_of(mine))
-  expect dice_on(tab).size == mine.size
-
-  names = ["Ruby", "Sky", "Honey", "Mint", "Lilac"][..mine.size]
-  before = names.map(name => faces_of(tab, name))
-  tab.store(:local, "progress", save_of(games[each(0..games.size)]))
-  after = names.map(name => faces_of(tab, name))
-
-  var expected = ""
-  for at in reverse 2..names.size {
-    if before[..2] != after[..2] {
-      expected = cleared_away
-    } else if before[at] != after[at] {
-      expected =
-        "Another tab got there first, so your {names[at]} ({before[at]}) has been replaced."
+// It's given each die's faces as they're drawn, from the oldest die to the newest.
+fn notice_for(before: [Text], after: [Text]) -> Text {
+  for at in 2..before.size {
+    if before[..2] != after[..2] { return cleared_away }
+    if before[at] != after[at] {
+      return "Another tab got there first, so your {names[at]} ({before[at]}) has been replaced."
     }
   }
 
-  expect notice(tab) == expected
+  ""
+}
+
+test "whatever another tab saves, the notice tells of just what has gone from the ring" {
+  set_time_limit(120s)
+  tab = open_game()
+  mine = games[each(0..games.size)]
+  for theirs in games {
+    // A game in between lets the tab go back to fewer dice.
+    tab.store(:local, "progress", save_of(whole_game[1..3]))
+    tab.store(:local, "progress", save_of(mine))
+    if tab.is_visible("Dismiss") { tab.click("Dismiss") }
+    expect dice_on(tab).size == mine.size
+
+    before = names[..mine.size].map(name => faces_of(tab, name))
+    tab.store(:local, "progress", save_of(theirs))
+    after = names.map(name => faces_of(tab, name))
+    expect notice(tab) == notice_for(before, after)
+  }
+}
+
+fn lose_mint() -> BrowserTab {
+  tab = resume_game(4)
+  tab.store(:local, "progress", save_of(whole_game[..3] + [[1, 2, 2, 5, 5, 6]]))
+  expect notice(tab) == mint_replaced
+  tab
+}
+
+test "the notice outlasts time, a plan, a kept circle and a save that takes nothing" {
+  tab = lose_mint()
+  wait(10m)
+  for control in ["Hint", "Drop the plan", "Gentle", "New game", "Keep it"] { tab.click(control) }
+  tab.press("escape")
+  tab.store(:local, "progress", save_of(whole_game[..3] + [[1, 2, 2, 5, 5, 6], [3, 3, 3, 3, 4, 5]]))
+  expect dice_on(tab).size == 5 and notice(tab) == mint_replaced
+}
+
+test "a later notice replaces the first" {
+  tab = lose_mint()
+  tab.store(:local, "progress", save_of(games[games.size - 1]))
+  expect notice(tab) == cleared_away
+}
+
+test "the notice goes when it's dismissed, or with a new game or a reload, and Space then pours" {
+  tab = lose_mint()
+  match each("click", "space", "enter", "new game", "reload") {
+    "click" => tab.click("Dismiss")
+    "new game" => for control in ["New game", "Give it up"] { tab.click(control) }
+    "reload" => tab.reload()
+    key => tab.press_in("Dismiss", key)
+  }
+
+  expect notice(tab) == "" and text_of(tab, "#pour") == "Pour"
+  tab.press("space")
+  expect text_of(tab, "#pour") == "Turn the die"
+}
+
+test "a press that finds another tab's game doesn't dismiss the notice that it brings" {
+  tab = resume_game(3)
+  tab.store(:local, "progress", save_of(games[games.size - 1]), is_heard: false)
+  tab.press("space")
+  expect notice(tab) == cleared_away
+}
+
+test "a new game that's agreed to brings no notice, though it finds another tab's" {
+  tab = resume_game(3)
+  tab.store(:local, "progress", save_of(games[games.size - 1]), is_heard: false)
+  tab.click("New game")
+  tab.click("Give it up")
+  expect dice_on(tab).size == 2 and notice(tab) == ""
+}
+
+test "the finale shows the notice too" {
+  tab = lose_mint()
+  tab.store(:local, "progress", save_of(whole_game))
+  expect tab.is_visible("Play again with new rivals")
+  expect notice(tab) == "Another tab got there first, so your Mint (1 2 2 5 5 6) has been replaced."
+  tab.click("Dismiss")
+  expect notice(tab) == "" and dice_on(tab).size == 12
 }

@@ -2,14 +2,22 @@
 import ./circle { Circle }
 import ./die { Die }
 import ./ladder { Standing, first_rivals, first_standing, is_same_game, standing_after }
+import ./loss { Loss, is_gone, loss_between }
 import ./piece { Piece }
 import ./pour { Pour }
 import ./progress { Progress }
 
 // A circle that has just closed stays on show, with its challenge, until the player moves on.
-pub type Tabletop { pub readonly standing: Standing, pub readonly closed_circle: Circle? = none }
+pub type Tabletop {
+  pub readonly standing: Standing,
+  pub readonly closed_circle: Circle? = none,
+  // The latest loss to another tab, for as long as the player is being told of it.
+  pub readonly loss: Loss? = none,
+}
   // Any other method, even one that's added later, leaves the same dice in the same order.
   claim every method except [judge, follow, begin_anew] { is_same_circle(@pieces(), old @pieces()) }
+  // Nor does any other method report a loss, or drop the report of one.
+  claim every method except [follow, begin_anew, dismiss_loss] { @loss == old @loss }
 
 spec fn is_same_circle(now: [Piece], before: [Piece]) -> Bool {
   now == before or any seat in 0..before.size { now == before[seat..] + before[..seat] }
@@ -18,6 +26,7 @@ spec fn is_same_circle(now: [Piece], before: [Piece]) -> Bool {
 pub fn Tabletop.resume(saved: Progress) -> Tabletop {
   claim if saved.circle() is some(circle) { is_same_circle(result.pieces(), circle.pieces) }
   claim if saved.standing() is some(standing) { result.standing == standing }
+  claim result.loss is none
 
   Tabletop { standing: saved.standing() else first_standing(first_rivals) }
 }
@@ -80,13 +89,28 @@ pub fn Tabletop.follow(edit self, saved: Progress) -> Bool {
     @standing == theirs
   }
 
+  // No poured die goes without a word, and there's no new word unless one went.
+  claim if any piece in old @pieces() { is_gone(piece, old @pieces(), @pieces()) } {
+    @loss is not none and @loss == loss_between(old @pieces(), @pieces())
+  } else {
+    @loss == old @loss
+  }
+
   standing = saved.standing() else return false
   is_behind = is_same_game(@pieces(), standing.pieces()) and standing.pieces().size < @pieces().size
   if is_behind or standing == @standing { return false }
-  self = Tabletop { standing }
+  self = Tabletop { standing, loss: loss_between(@pieces(), standing.pieces()) else @loss }
   true
 }
 
+pub fn Tabletop.dismiss_loss(edit self) {
+  claim @loss is none
+
+  @loss = none
+}
+
 pub fn Tabletop.begin_anew(edit self, rivals: [Die]) {
+  claim @loss is none
+
   self = Tabletop { standing: first_standing(rivals) }
 }
