@@ -25,6 +25,10 @@ h2, h3 { font-family: var(--font-heading) }
   color: var(--cream);
 }
 
+/* The funnel gives up this room to the notice, so the button stays under the thumb when a pour
+   starts and the notice goes. */
+.table-top:has(.notice p) { --notice-room: 3.5rem }
+
 :where(.masthead .segmented, .aids button, .panel > button, dialog button:not(.primary)) {
   background: #ffffff17;
 }

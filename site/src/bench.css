@@ -1,9 +1,10 @@
 .bench { grid-area: bench; display: grid; gap: 0.6rem; align-content: start }
 
 .alcove {
+  --full-height: clamp(15rem, 100dvh - 25.5rem, 36rem);
   position: relative;
   isolation: isolate;
-  height: clamp(15rem, 100dvh - 25.5rem, 36rem);
+  height: calc(var(--full-height) - var(--notice-room, 0rem));
   overflow: clip;
   border: 4px solid var(--brass);
   border-radius: 7rem 7rem 1rem 1rem;
@@ -58,10 +59,10 @@
 
 @media (height < 47rem), (width < 44rem) {
   .bench { gap: 0.4rem }
-  .alcove { height: clamp(15rem, 100dvh - 21.8rem, 36rem) }
+  .alcove { --full-height: clamp(15rem, 100dvh - 21.8rem, 36rem) }
   .pour-button { height: 2.9rem; font-size: 1.1rem }
 }
 
 @media (width < 44rem) {
-  .alcove { height: clamp(15rem, 100svh - 36rem, 24rem); border-radius: 5rem 5rem 1rem 1rem }
+  .alcove { --full-height: clamp(15rem, 100svh - 36rem, 24rem); border-radius: 5rem 5rem 1rem 1rem }
 }

@@ -25,7 +25,9 @@ pub fn loss_between(before: [Piece], after: [Piece]) -> Loss? {
   }
 
   is_another_game = not is_same_game(before, after)
-  gone = before.filter(piece => Int(piece.color) >= 2 and (is_another_game or not has_twin(after, piece)))
+  gone = before.filter(
+    piece => Int(piece.color) >= 2 and (is_another_game or not has_twin(after, piece))
+  )
   Loss { oldest: try gone.min_by(piece => Int(piece.color)), is_another_game }
 }
 

@@ -1,14 +1,31 @@
 // Tells the player that another tab has taken dice off the table.
 import icons { Icon }
+import tab
 import ./in_play
-import ./loss { Loss }
 import ./presses
 
 pub view Notice() {
+  // On a phone, the player may have scrolled down to the circle.
+  task come_into_view {
+    run while in_play.now.loss is not none
+    restart on in_play.now.loss
+
+    Window.scroll_into_view("notice")
+  }
+
   // A screen reader is surest to announce an alert that was on the page before its words were.
-  <div class="notice" role="alert">
+  <div id="notice" class="notice" role="alert">
     if in_play.now.loss is some(loss) {
-      <p>{wording(loss)}</p>
+      // It announces nothing from a hidden tab, so the words are put in afresh as that comes back.
+      <p key={(loss, tab.visible)}>
+        if loss.is_another_game {
+          "Another tab began a different game, so this circle was cleared away."
+        } else {
+          "Another tab got there first, so your {loss.oldest.name()} "
+          <span>"({loss.oldest.die.sorted().spelled()})"</span>
+          " has been replaced."
+        }
+      </p>
       <button
         class="ghost icon"
         aria-label="Dismiss"
@@ -21,13 +38,4 @@ pub view Notice() {
       </button>
     }
   </div>
-}
-
-fn wording(loss: Loss) -> Text {
-  if loss.is_another_game {
-    return "Another tab began a different game, so this circle was cleared away."
-  }
-
-  faces = loss.oldest.die.sorted().spelled()
-  "Another tab got there first, so your {loss.oldest.name()} ({faces}) has been replaced."
 }

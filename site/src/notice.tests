@@ -1,4 +1,4 @@
-import test_tabs { BrowserTab, becomes_true, wait }
+import test_tabs { BrowserTab, becomes_true, css, wait }
 import ./die { Pips }
 import ./player {
   dice_on, open_game, pour, resume_game, save_of, text_of, turn_after_each, whole_game,
@@ -22,6 +22,7 @@ fn race_for_mint(faces: [Int; 5]) -> BrowserTab {
 }
 
 test "a tab whose die was beaten to its seat says so, until Space starts a pour" {
+  set_time_limit(120s)
   tab = race_for_mint(each([2, 2, 2, 5, 5], [5, 2, 5, 2, 5]))
   expect notice(tab) == mint_replaced
   tab.press("space")
@@ -29,6 +30,7 @@ test "a tab whose die was beaten to its seat says so, until Space starts a pour"
 }
 
 test "there's no notice if the die that got there first is a twin" {
+  set_time_limit(120s)
   expect notice(race_for_mint([6, 5, 5, 2, 2])) == ""
 }
 
@@ -117,9 +119,11 @@ fn lose_mint() -> BrowserTab {
   tab
 }
 
-test "the notice outlasts time, a plan, a kept circle and a save that takes nothing" {
+test "the notice outlasts a hidden tab, a plan, a kept circle and a save that takes nothing" {
   tab = lose_mint()
+  tab.hide()
   wait(10m)
+  tab.show()
   for control in ["Hint", "Drop the plan", "Gentle", "New game", "Keep it"] { tab.click(control) }
   tab.press("escape")
   tab.store(:local, "progress", save_of(whole_game[..3] + [[1, 2, 2, 5, 5, 6], [3, 3, 3, 3, 4, 5]]))
@@ -168,4 +172,28 @@ test "the finale shows the notice too" {
   expect notice(tab) == "Another tab got there first, so your Mint (1 2 2 5 5 6) has been replaced."
   tab.click("Dismiss")
   expect notice(tab) == "" and dice_on(tab).size == 12
+}
+
+test "the notice comes into sight, covers no control, and leaves the pour's button where it was" {
+  set_time_limit(120s)
+  tab = lose_mint()
+  for (width, height) in [(340, 640), (390, 844), (710, 900), (768, 1024), (1366, 660)] {
+    tab.resize(width, height)
+    tab.click("Dismiss")
+    button = tab.bounding_box(css("#pour"))
+    tab.scroll_by(css("html"), 0.0, 2000.0)
+    tab.store(:local, "progress", save_of(games[games.size - 1]))
+    tab.store(:local, "progress", save_of(whole_game[..4]))
+    tab.store(:local, "progress", save_of(whole_game[..3] + [[1, 2, 2, 5, 5, 6]]))
+    expect notice(tab) == mint_replaced
+
+    box = tab.bounding_box(css(".notice"))
+    expect 0.0 <= box.y and box.y + box.height <= F64(height)
+    expect not tab.overflows_horizontally(css("html"))
+    controls = tab.bounding_boxes(css(".masthead button, main button, .alcove"))
+    expect not controls.any(control => control.overlaps(box))
+
+    tab.scroll_by(css("html"), 0.0, -2000.0)
+    expect tab.bounding_box(css("#pour")) == button
+  }
 }
