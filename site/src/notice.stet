@@ -1,10 +1,20 @@
 // Tells the player that another tab has taken dice off the table.
 import icons { Icon }
-import tab
 import ./in_play
 import ./presses
 
 pub view Notice() {
+  // A screen reader announces nothing from a hidden tab, so the words are put in afresh when the
+  // tab comes back.
+  var visibility_changes = 0
+
+  task count_visibility_changes {
+    loop {
+      await Window.wait_for(["visibilitychange"])
+      @visibility_changes += 1
+    }
+  }
+
   // On a phone, the player may have scrolled down to the circle.
   task come_into_view {
     run while in_play.now.loss is not none
@@ -16,8 +26,7 @@ pub view Notice() {
   // A screen reader is surest to announce an alert that was on the page before its words were.
   <div id="notice" class="notice" role="alert">
     if in_play.now.loss is some(loss) {
-      // It announces nothing from a hidden tab, so the words are put in afresh as that comes back.
-      <p key={(loss, tab.visible)}>
+      <p key={(loss, @visibility_changes)}>
         if loss.is_another_game {
           "Another tab began a different game, so this circle was cleared away."
         } else {
