@@ -4,6 +4,7 @@ import ./die { Die }
 import ./game
 import ./plan { pips_from_answer }
 import ./sketch
+import ./strength { strength }
 
 pub fn advice(challenge: Challenge) -> Text {
   if game.poured is some(die) { return after_pour(challenge, die) }
@@ -18,8 +19,8 @@ pub fn advice(challenge: Challenge) -> Text {
 }
 
 fn after_pour(challenge: Challenge, die: Die) -> Text {
-  if game.closed_circle is not none {
-    return "Each die beats the next, and the last beats the first."
+  if game.closed_circle is some(circle) {
+    return "Each die beats the next, and the last beats the first. The circle’s strength is {strength(circle.pieces)}."
   }
 
   "That was {distance(challenge, die)} away from a die that works."

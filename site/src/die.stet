@@ -66,6 +66,15 @@ pub fn Die.beats(self, rival: Die) -> Bool {
   score.wins > score.losses
 }
 
+// By how many pairings this die is ahead, so 20–12 is 8.
+pub fn Die.margin_over(self, rival: Die) -> Int {
+  claim result == higher_rolls(self, rival) - higher_rolls(rival, self)
+
+  proof losses_are_the_rivals_wins(self, rival)
+  score = tally(@faces, rival)
+  score.wins - score.losses
+}
+
 // In how many pairings the first die shows more pips than the second.
 spec fn higher_rolls(first: Die, second: Die) -> Int {
   first.faces.sum(roll => second.faces.count(against => roll > against))

@@ -1,6 +1,7 @@
 import ./die { Pips }
 import ./model { lead }
 import ./progress { Progress }
+import ./strength { strength }
 
 test "a whole game grows one true circle, and its save brings it back at every size" (seed: u16) {
   set_time_limit(120s)
@@ -19,6 +20,7 @@ test "a whole game grows one true circle, and its save brings it back at every s
       expect lead(piece.die, circle.pieces[(at + 1) % history.size].die) > 0
     }
 
+    expect strength(circle.pieces) == model.strength(circle.pieces.map(piece => piece.die))
     standing = standing_after(circle)
     if standing is :playing(next) {
       expect next.chain.map(piece => piece.die)

@@ -11,6 +11,12 @@ pub fn lead(first: Die, second: Die) -> Int {
   total
 }
 
+pub fn strength(circle: [Die]) -> Int {
+  var total = 0
+  for at, die in circle { total += lead(die, circle[(at + 1) % circle.size]) }
+  total
+}
+
 pub const dice: List<Die> = rising_dice()
 
 fn rising_dice() -> List<Die> {

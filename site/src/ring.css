@@ -54,6 +54,7 @@ svg { display: block; width: 100%; overflow: visible; animation: fade-in 0.9s }
 
 .hub b { color: var(--cream); font: 700 13cqw / 1 var(--font-heading) }
 .closed .hub b { color: var(--brass) }
+.strength { color: var(--cream); font-weight: 700 }
 
 .seat {
   --side: calc(var(--size) * 1cqw);

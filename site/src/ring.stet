@@ -3,6 +3,7 @@ import math { tau }
 import ./die { face_count, tally }
 import ./duel { Link }
 import ./piece { Color, Piece }
+import ./strength { strength }
 
 // Sizes are in hundredths of the picture's width, and angles are in degrees clockwise from the top.
 type Seating { count: Int, anchor: Int }
@@ -50,7 +51,10 @@ pub view Ring(pieces: [Piece], missing: Color? = none, is_locked: Bool = false, 
         />
       }
     </svg>
-    <p class="hub"><span>"circle of "</span><b>{@seating.count}</b></p>
+    <p class="hub">
+      <span>"circle of "</span><b>{@seating.count}</b>
+      if missing is none { <span class="strength">" strength {strength(pieces)}"</span> }
+    </p>
     for seat, piece in pieces {
       <Seat
         piece={piece}
