@@ -66,3 +66,12 @@ pub fn resume_game(dice: Int) -> BrowserTab {
   tab.store(:local, "progress", saved_game(dice))
   tab
 }
+
+// The whole game, as it was saved before there was a record for strength.
+pub fn finished_save(has_places: Bool) -> Text {
+  if not has_places { return saved_game(12) }
+  order = "ember honey lilac ruby toffee jade mint cobalt sky rose lime pearl".words().list()
+  saved_game(12).replace("]}]}", "]}], \"order\": {json.encode(order)}, \"longest_circle\": 12}")
+}
+
+pub fn strongest_ever(tab: BrowserTab) -> Text { text_of(tab, ".scorecard div:last-child dd") }

@@ -5,8 +5,9 @@ import ./die { Die, ordinary }
 import ./ladder { Standing, challenge_between, is_same_game, standing_after }
 import ./old_saves
 import ./piece { Color, Piece }
+import ./strength { strength }
 
-// The counts are for this game, and the longest circle is for all time.
+// The counts are for this game, and the longest and strongest circles are for all time.
 pub data Progress {
   // The dice in the order that they were made, which gives each its color.
   history: List<Die> = [],
@@ -15,6 +16,8 @@ pub data Progress {
   pours: Size = 0,
   hints: Size = 0,
   longest_circle: Size = 0,
+  // An older save has none, even if its circle is finished, so read it by `strongest_ever`.
+  strongest_circle: Int = 0,
 }
 
 Progress is Json
@@ -47,7 +50,10 @@ pub fn Progress.keep(edit self, circle: Circle) {
       and is_same_game(was.pieces, now.pieces)
   }
 
+  claim @strongest_ever() == max(old @strongest_ever(), record_set_by(circle))
+
   @longest_circle = max(@longest_circle, circle.pieces.size)
+  @strongest_circle = max(@strongest_circle, record_set_by(circle))
   pieces = @pieces()
   if pieces.size >= circle.pieces.size or not is_same_game(pieces, circle.pieces) { return }
 
@@ -68,10 +74,32 @@ pub fn Progress.begin_game(edit self, rivals: [Die], given_up: Circle?) -> Bool 
 
   claim result == (old @circle() is none or old @circle() == given_up)
   claim if result { @history == rivals and @order.is_empty() }
+  claim @strongest_ever() >= old @strongest_ever()
 
   if @circle() is some(saved) and given_up != saved { return false }
-  self = Progress { history: rivals, longest_circle: @longest_circle }
+  self = Progress {
+    history: rivals,
+    longest_circle: @longest_circle,
+    strongest_circle: @strongest_ever(),
+  }
+
   true
+}
+
+// This is 0 until there has been a circle of twelve.
+pub fn Progress.strongest_ever(self) -> Int {
+  claim result == max(@strongest_circle, record_set_by(@circle()))
+
+  // The scorecard asks as each pour starts, so a circle that's too short to count isn't rebuilt.
+  max(@strongest_circle, if @history.size < full_circle { 0 } else { record_set_by(@circle()) })
+}
+
+fn record_set_by(circle: read Circle?) -> Int {
+  if circle is some(closed) and closed.pieces.size == full_circle {
+    strength(closed.pieces)
+  } else {
+    0
+  }
 }
 
 fn history_of(circle: Circle) -> List<Die> {

@@ -5,14 +5,14 @@ with test_tabs
 
 test "a circle is kept as soon as it closes, with the pours and hints that it took" {
   tab = open_game()
-  expect text_of(tab, ".scorecard dd") == "0 0 –"
+  expect text_of(tab, ".scorecard dd") == "0 0 – –"
   tab.click("Hint")
   tab.press("space")
   tab.click("Stop pouring")
   pour(tab, [3, 3, 3, 4, 4])
   tab.reload()
   expect text_of(tab, ".seat b") == "Sky Honey Ruby Mint"
-  expect text_of(tab, ".scorecard dd") == "2 1 3"
+  expect text_of(tab, ".scorecard dd") == "2 1 3 –"
 }
 
 // In 4.9 seconds these paces make 6, 9, 14 and 15 whole beats, and the first pip lands on the
@@ -39,7 +39,7 @@ test "a new game asks before it clears a circle away, and keeps the record" {
   expect tab.count(css(".vacant")) == 0
   tab.click("New game")
   tab.click("Give it up")
-  expect text_of(tab, ".vacant b") == "Honey" and text_of(tab, ".scorecard dd") == "0 0 3"
+  expect text_of(tab, ".vacant b") == "Honey" and text_of(tab, ".scorecard dd") == "0 0 3 –"
 
   rivals = text_of(tab, ".seat span")
   expect not rivals.starts_with("2 2 2 3 6 6 1 1 4 5 5 5")
@@ -74,7 +74,7 @@ test "two tabs can pour at once, and both follow the one that closes the circle"
   pour(first, [3, 3, 3, 4, 4])
   expect text_of(first, ".brief h2") == "You’ve closed a circle of 3!"
   expect text_of(second, ".vacant b") == "Mint" and pips_left(second) == 21
-  expect text_of(second, ".scorecard dd") == "3 0 3"
+  expect text_of(second, ".scorecard dd") == "3 0 3 –"
 }
 
 test "a saved die with too many pips never reaches the table" {
@@ -204,5 +204,5 @@ test "a save whose counts can go no higher can still be played" {
   tab.store(:local, "progress", `{"pours": 72057594037927936, "hints": 72057594037927936}`)
   tab.click("Hint")
   pour(tab, [3, 3, 3, 4, 4])
-  expect text_of(tab, ".scorecard dd") == "72057594037927936 72057594037927936 3"
+  expect text_of(tab, ".scorecard dd") == "72057594037927936 72057594037927936 3 –"
 }

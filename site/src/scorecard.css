@@ -1,7 +1,8 @@
 .scorecard {
   display: grid;
-  grid-template-columns: repeat(3, 1fr);
-  gap: 0;
+  grid-template-columns: repeat(4, auto);
+  align-items: end;
+  gap: 0 0.5rem;
   margin: 0;
   padding-top: 0.75rem;
   border-top: 1px solid #ffffff14;

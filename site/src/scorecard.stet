@@ -1,16 +1,19 @@
 import ./saves
 
 pub view Scorecard() {
-  live longest = saves.progress.longest_circle
-
   <dl class="scorecard">
     <div><dt>"Pours"</dt><dd>{saves.progress.pours}</dd></div>
     <div><dt>"Hints"</dt><dd>{saves.progress.hints}</dd></div>
-    <div>
-      <dt>"Longest ever"</dt>
-      <dd>
-        if @longest == 0 { "–" } else { {@longest} }
-      </dd>
-    </div>
+    <Record title="Longest ever" best={saves.progress.longest_circle}/>
+    <Record title="Strongest ever" best={saves.progress.strongest_ever()}/>
   </dl>
+}
+
+view Record(title: Str, best: Int) {
+  <div>
+    <dt>{title}</dt>
+    <dd>
+      if best == 0 { "–" } else { {best} }
+    </dd>
+  </div>
 }
