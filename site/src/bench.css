@@ -1,10 +1,19 @@
-.bench { grid-area: bench; display: grid; gap: 0.6rem; align-content: start }
+.bench {
+  --bench-gap: 0.6rem;
+  grid-area: bench;
+  display: grid;
+  gap: var(--bench-gap);
+  align-content: start;
+}
+
+/* The funnel gives up this room to the forecast, so no button moves when a plan begins. */
+.planning { --forecast-room: 2.5rem }
 
 .alcove {
   --full-height: clamp(15rem, 100dvh - 25.5rem, 36rem);
   position: relative;
   isolation: isolate;
-  height: calc(var(--full-height) - var(--notice-room, 0rem));
+  height: calc(var(--full-height) - var(--notice-room, 0rem) - var(--forecast-room, 0rem));
   overflow: clip;
   border: 4px solid var(--brass);
   border-radius: 7rem 7rem 1rem 1rem;
@@ -58,7 +67,7 @@
 .pour-button:active { translate: 0 4px; box-shadow: 0 1px 0 #a8925f }
 
 @media (height < 47rem), (width < 44rem) {
-  .bench { gap: 0.4rem }
+  .bench { --bench-gap: 0.4rem }
   .alcove { --full-height: clamp(15rem, 100dvh - 21.8rem, 36rem) }
   .pour-button { height: 2.9rem; font-size: 1.1rem }
 }

@@ -3,6 +3,7 @@ import icons { Icon }
 import ./circle { Challenge }
 import ./coach
 import ./confetti { Confetti }
+import ./forecast { Forecast }
 import ./funnel { Funnel }
 import ./game
 import ./presses
@@ -12,6 +13,7 @@ import ./tray { Tray }
 pub view Bench(challenge: Challenge) {
   <div
     class="bench color-{challenge.new_color().name}"
+    class.planning={sketch.planned is not none}
     role="presentation"
     on.click={presses.return_focus(event)}
   >
@@ -25,6 +27,7 @@ pub view Bench(challenge: Challenge) {
       <Funnel stream={game.stream} plan={sketch.planned}/>
       if game.closed_circle is some(circle) { <Confetti circle={circle}/> }
     </div>
+    if sketch.planned is some(plan) { <Forecast challenge={challenge} plan={plan}/> }
     <Tray/>
     <PourButton/>
     <p class="coach" aria-live="polite">{coach.advice(challenge)}</p>

@@ -34,7 +34,7 @@ fn about_plan(challenge: Challenge, plan: Die) -> Text {
   }
 
   move =
-    sketch.hinted else return "To move a pip, choose its face and then another. Watch the grids."
+    sketch.hinted else return "To move a pip, choose its face and then another."
   "A pip moved from face {move.from + 1} to face {move.to + 1}. That leaves {distance(challenge, plan)} to move."
 }
 

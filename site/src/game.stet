@@ -32,6 +32,9 @@ pub live faces_on_show: List<Pips> = match (@phase, sketch.planned) {
   else => @stream.pour.faces_so_far()
 }
 
+// The same faces, if they make a whole die.
+pub live die_on_show = if @phase == :ready { sketch.planned } else { @poured }
+
 pub live can_plan = not @is_pouring and @closed_circle is none
 pub live has_working_plan = circle_closed_by(sketch.planned) is not none
 

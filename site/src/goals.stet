@@ -15,13 +15,13 @@ pub view Goals(challenge: Challenge) {
       verb="Beat"
       rival={@weaker}
       color={challenge.new_color()}
-      is_met={game.poured.map(die => die.beats(@weaker.die))}
+      is_met={game.die_on_show.map(die => die.beats(@weaker.die))}
     />
     <Goal
       verb="Lose to"
       rival={@stronger}
       color={challenge.new_color()}
-      is_met={game.poured.map(die => @stronger.die.beats(die))}
+      is_met={game.die_on_show.map(die => @stronger.die.beats(die))}
     />
   </div>
 }
@@ -31,12 +31,16 @@ view Goal(verb: Str, rival: Piece, color: Color, is_met: Bool?) {
   <section class="goal panel">
     <header>
       <h3>"{verb} " <Name color={rival.color}/></h3>
-      match is_met {
-        some(true) => <span class="stamp met"><Icon name={icons.check}/>"Yes"</span>
-        some(false) => <span class="stamp"><Icon name={icons.x}/>"No"</span>
-        none => {}
-      }
+      if is_met is some(answer) { <Stamp is_met={answer}/> }
     </header>
     <Grid faces={game.faces_on_show} color={color} rival={rival}/>
   </section>
+}
+
+pub view Stamp(is_met: Bool) {
+  if is_met {
+    <span class="stamp met"><Icon name={icons.check}/>"Yes"</span>
+  } else {
+    <span class="stamp"><Icon name={icons.x}/>"No"</span>
+  }
 }
