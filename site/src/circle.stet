@@ -2,18 +2,30 @@
 import ./catalog { catalog }
 import ./die { Die, twins_fare_alike }
 import ./piece { Color, Piece }
+import ./repour { Repour, would_work }
+import ./strength { strength }
 
 // The game is won when the circle has as many dice as a clock has hours.
 pub const full_circle = 12
 
-// A chain of dice that one more would close into a circle.
-pub type Challenge { pub readonly chain: List<Piece>, pub readonly answers: List<Die> }
-  claim 2 <= @chain.size < full_circle and is_chain(@chain) and all_differ(@chain)
+// A chain of dice that one more would close into a circle. When a die is poured again, the chain is
+// the whole finished circle, and the old die stays in it until a new one works.
+pub type Challenge {
+  pub readonly chain: List<Piece>,
+  pub readonly repour: Repour? = none,
+  pub readonly answers: List<Die>,
+}
+  claim @chain.size >= 2 and is_chain(@chain) and all_differ(@chain)
+  claim if @repour is some(repour) {
+    @chain == repour.circle.pieces
+  } else {
+    @chain.size < full_circle
+  }
   // A challenge is set only if some die can meet it.
-  claim @answers.size > 0 and every answer in @answers { closes(@chain, answer) }
+  claim @answers.size > 0 and every answer in @answers { meets(@chain, @repour, answer) }
   // Every die that meets it is among the answers.
   claim every die: Die {
-    if closes(@chain, die) { @answers.has(die.sorted()) }
+    if meets(@chain, @repour, die) { @answers.has(die.sorted()) }
   }
 
 pub type Circle { pub readonly pieces: List<Piece> }
@@ -61,6 +73,12 @@ fn closes(chain: [Piece], die: Die) -> Bool {
     and not chain.any(piece => piece.die.is_twin_of(die))
 }
 
+spec fn meets(chain: [Piece], repour: Repour?, die: Die) -> Bool {
+  require chain.size > 0
+
+  if repour is some(again) { again.accepts(die) } else { closes(chain, die) }
+}
+
 // A search of the catalog misses no answer.
 proof fn catalog_has_answer(chain: [Piece], die: Die) {
   require chain.size > 0 and closes(chain, die)
@@ -76,7 +94,7 @@ pub fn Challenge.of(chain: [Piece]) -> Challenge? {
       and is_chain(chain)
       and all_differ(chain)
       and any die: Die { closes(chain, die) })
-  claim if result is some(challenge) { challenge.chain == chain }
+  claim if result is some(challenge) { challenge.chain == chain and challenge.repour is none }
 
   if not (2 <= chain.size < full_circle and is_chain(chain) and all_differ(chain)) { return none }
   prove every die: Die {
@@ -92,13 +110,36 @@ pub fn Challenge.of(chain: [Piece]) -> Challenge? {
   Challenge { chain, answers }
 }
 
-pub fn Challenge.to_beat(self) -> Piece { @chain[0] }
+// The challenge of pouring this die again, which is set exactly when some die would work.
+pub fn Challenge.again(circle: Circle, color: Color) -> Challenge? {
+  claim (result is not none)
+    == (circle.pieces.size == 12
+      and color is not :ruby | :sky
+      and any seat, piece in circle.pieces {
+        piece.color == color and any die: Die { would_work(circle.pieces, seat, die) }
+      })
 
-pub fn Challenge.to_lose_to(self) -> Piece { @chain[@chain.size - 1] }
+  claim if result is some(challenge) {
+    challenge.repour is some(repour)
+      and repour.circle == circle
+      and repour.old_piece().color == color
+  }
 
-pub fn Challenge.circle_size(self) -> Int { @chain.size + 1 }
+  repour = try Repour.of(circle, color)
+  answers = catalog.dice.filter(die => repour.accepts(die))
+  if answers.is_empty() { return none }
+  Challenge { chain: circle.pieces, repour, answers }
+}
 
-pub fn Challenge.new_color(self) -> Color { Color.all[@chain.size] }
+pub fn Challenge.to_beat(self) -> Piece { @repour?.to_beat() else @chain[0] }
+
+pub fn Challenge.to_lose_to(self) -> Piece { @repour?.to_lose_to() else @chain[@chain.size - 1] }
+
+pub fn Challenge.circle_size(self) -> Int {
+  if @repour is none { @chain.size + 1 } else { @chain.size }
+}
+
+pub fn Challenge.new_color(self) -> Color { @repour?.old_piece().color else Color.all[@chain.size] }
 
 pub fn Challenge.twin_of(self, die: Die) -> Piece? {
   @chain.first_where(piece => piece.die.is_twin_of(die))
@@ -107,10 +148,25 @@ pub fn Challenge.twin_of(self, die: Die) -> Piece? {
 // Returns none if this die doesn't meet the challenge.
 pub fn Challenge.close_with(self, die: Die) -> Circle? {
   spec is_new = every piece in @chain { not is_permutation(piece.die.faces, die.faces) }
-  claim (result is not none)
-    == (die.beats(@to_beat().die) and @to_lose_to().die.beats(die) and is_new)
+  spec newcomer = Piece { color: @new_color(), die }
+  claim if @repour is some(repour) {
+    (result is not none) == would_work(@chain, repour.seat, die)
+  } else {
+    (result is not none) == (die.beats(@to_beat().die) and @to_lose_to().die.beats(die) and is_new)
+  }
+
   claim if result is some(circle) {
-    circle.pieces == @chain + [Piece { color: @new_color(), die }]
+    if @repour is some(repour) {
+      circle.pieces == @chain.with_item_at(repour.seat, newcomer)
+        and strength(circle.pieces) > strength(@chain)
+    } else {
+      circle.pieces == @chain + [newcomer]
+    }
+  }
+
+  if @repour is some(repour) {
+    if not repour.accepts(die) { return none }
+    return Circle { pieces: repour.pieces_with(die) }
   }
 
   if not closes(@chain, die) { return none }

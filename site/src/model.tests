@@ -45,6 +45,17 @@ pub fn answers(chain: [Die]) -> List<Die> {
   )
 }
 
+// The dice that could take this seat in a finished circle.
+pub fn stronger_dice(circle: [Die], seat: Int) -> List<Die> {
+  dice.filter(die => {
+    changed = circle[..seat] + [die] + circle[seat + 1..]
+    lead(die, circle[(seat + 1) % 12]) > 0
+      and lead(circle[(seat + 11) % 12], die) > 0
+      and circle.all(other => other.faces.sorted() != die.faces)
+      and strength(changed) > strength(circle)
+  })
+}
+
 const targets = [36, 30, 24, 18, 13, 9, 6, 4, 1]
 
 // The next challenge's dice, for a circle of 3 to 11 whose newest die is last.

@@ -3,9 +3,10 @@ import ./catalog { catalog }
 import ./die { ordinary }
 import ./ladder
 import ./model
+import ./player { finished_circle }
 
-fn check_hints(challenge: Challenge) {
-  fewest_moves = model.moves_to(model.answers(challenge.chain.map(piece => piece.die)))
+fn check_hints(challenge: Challenge, goals: [Die]) {
+  fewest_moves = model.moves_to(goals)
   for start in catalog.dice {
     var plan = start
     plan.faces.swap(0, 4)
@@ -26,9 +27,18 @@ test "from any die, in each challenge of a game, the hints take the moves promis
   rivals = if game == 0 { ladder.first_rivals } else { ladder.random_rivals(game, []) }
   var rng = random.new(game), standing = ladder.first_standing(rivals)
   while standing is :playing(challenge) {
-    check_hints(challenge)
+    check_hints(challenge, model.answers(challenge.chain.map(piece => piece.die)))
     die = challenge.answers[rng.below(challenge.answers.size)]
     standing = ladder.standing_after(challenge.close_with(die) else panic("an answer closes it"))
+  }
+}
+
+test "when a die is poured again, the hints aim at the dice that meet all four conditions" {
+  set_time_limit(120s)
+  circle = finished_circle()
+  for seat, piece in circle.pieces {
+    challenge = Challenge.again(circle, piece.color) else continue
+    check_hints(challenge, model.stronger_dice(circle.pieces.map(other => other.die), seat))
   }
 }
 

@@ -1,7 +1,10 @@
 // What the page tests share: a player who pours by watching the funnel.
 import json
 import test_tabs { BrowserTab, css, open_tab, wait }
-import ./die { Pips }
+import ./circle { Challenge, Circle }
+import ./die { Die, Pips }
+import ./piece { Color }
+import ./progress { Progress }
 
 // The simulated browser has no audio, and a test that makes a sound moves to Chromium, which is
 // slow.
@@ -52,6 +55,15 @@ pub const whole_game: [[Pips; 6]; 12] = [
   [3, 3, 3, 3, 4, 5], [2, 3, 4, 4, 4, 4], [2, 2, 4, 4, 4, 5], [2, 2, 3, 4, 5, 5],
   [2, 2, 2, 2, 5, 8], [0, 2, 2, 5, 6, 6], [0, 3, 3, 5, 5, 5], [1, 4, 4, 4, 4, 4],
 ]
+
+pub fn finished_circle() -> Circle {
+  Progress { history: whole_game.map(faces => Die { faces }) }.circle() else panic("it's sound")
+}
+
+pub fn poured_again(circle: Circle, color: Color, faces: [Pips; 6]) -> Circle? {
+  challenge = try Challenge.again(circle, color)
+  challenge.close_with(Die { faces })
+}
 
 // It has no places, like a save from before those were kept.
 pub fn saved_game(dice: Int) -> Text { save_of(whole_game[..dice]) }

@@ -1,0 +1,56 @@
+// Pouring one die of a finished circle again, and what the new die has to do.
+import ./circle { Circle, full_circle }
+import ./die { Die }
+import ./piece { Color, Piece }
+import ./strength { seat_after, strength }
+
+pub type Repour { pub readonly circle: Circle, pub readonly seat: Int }
+  claim @circle.pieces.size == full_circle and 0 <= @seat < full_circle
+  // Ruby and Sky stay as they were dealt.
+  claim @circle.pieces[@seat].color is not :ruby | :sky
+
+pub fn Repour.of(circle: Circle, color: Color) -> Repour? {
+  if circle.pieces.size < full_circle or color is :ruby | :sky { return none }
+  Repour { circle, seat: try circle.pieces.find_where(piece => piece.color == color) }
+}
+
+pub fn Repour.old_piece(self) -> Piece { @circle.pieces[@seat] }
+
+pub fn Repour.to_beat(self) -> Piece { @circle.pieces[seat_after(@seat, full_circle)] }
+
+pub fn Repour.to_lose_to(self) -> Piece {
+  @circle.pieces[if @seat == 0 { full_circle - 1 } else { @seat - 1 }]
+}
+
+pub fn Repour.strength_to_pass(self) -> Int { strength(@circle.pieces) }
+
+pub fn Repour.pieces_with(self, die: Die) -> List<Piece> {
+  var pieces = copy @circle.pieces
+  pieces[@seat].die = die
+  pieces
+}
+
+// This is none if the die would break a link, since there'd be no circle.
+pub fn Repour.strength_with(self, die: Die) -> Int? {
+  if not (die.beats(@to_beat().die) and @to_lose_to().die.beats(die)) { return none }
+  strength(@pieces_with(die))
+}
+
+pub fn Repour.accepts(self, die: Die) -> Bool {
+  claim result == would_work(@circle.pieces, @seat, die)
+
+  @strength_with(die) is some(new_strength)
+    and new_strength > @strength_to_pass()
+    and not @circle.pieces.any(piece => piece.die.is_twin_of(die))
+}
+
+// The four conditions, for a die that's to take this seat among twelve.
+pub spec fn would_work(pieces: [Piece], seat: Int, die: Die) -> Bool {
+  require pieces.size == 12 and 0 <= seat < 12
+
+  die.beats(pieces[(seat + 1) % 12].die)
+    and pieces[(seat + 11) % 12].die.beats(die)
+    and (every piece in pieces { not is_permutation(piece.die.faces, die.faces) })
+    and strength(pieces.with_item_at(seat, Piece { color: pieces[seat].color, die }))
+      > strength(pieces)
+}
