@@ -1,9 +1,10 @@
 // The course of a game: which rivals it begins with, and where each circle is opened next.
 import random
 import ./catalog { catalog }
-import ./circle { Challenge, Circle, opens_wherever_there_is_room }
+import ./circle { Challenge, Circle, full_circle, opens_wherever_there_is_room }
 import ./die { Die }
 import ./piece { Piece }
+import ./strength { strength }
 
 pub type Standing = playing(Challenge) | finished(Circle)
 
@@ -21,6 +22,19 @@ pub fn is_same_game(earlier: [Piece], later: [Piece]) -> Bool {
   }
 
   earlier.all(piece => Int(piece.color) >= 2 or later.has(piece))
+}
+
+// Of two circles of one game, the longer is ahead, or the stronger if both are finished.
+pub fn is_ahead_of(mine: [Piece], theirs: [Piece]) -> Bool {
+  claim result
+    == (mine.size > theirs.size
+      or (mine.size == 12 and theirs.size == 12 and strength(mine) > strength(theirs)))
+
+  if mine.size == full_circle and theirs.size == full_circle {
+    strength(mine) > strength(theirs)
+  } else {
+    mine.size > theirs.size
+  }
 }
 
 // A beginner who presses at an even pace has a good chance against these two.

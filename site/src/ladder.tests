@@ -1,7 +1,6 @@
 import ./die { Pips }
 import ./model { lead }
 import ./progress { Progress }
-import ./strength { strength }
 
 test "a whole game grows one true circle, and its save brings it back at every size" (seed: u16) {
   set_time_limit(120s)

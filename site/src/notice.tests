@@ -1,7 +1,7 @@
 import test_tabs { BrowserTab, becomes_true, css, wait }
 import ./die { Pips }
 import ./player {
-  dice_on, open_game, pour, resume_game, save_of, text_of, turn_after_each, whole_game,
+  dice_on, open_game, pour, resume_game, save_of, save_with, text_of, turn_after_each, whole_game,
 }
 
 with test_tabs
@@ -172,6 +172,20 @@ test "the finale shows the notice too" {
   expect notice(tab) == "Another tab got there first, so your Mint (1 2 2 5 5 6) has been replaced."
   tab.click("Dismiss")
   expect notice(tab) == "" and dice_on(tab).size == 12
+}
+
+test "a finale takes up a circle that's at least as strong, and says which die went" {
+  tab = resume_game(12)
+  tab.store(:local, "progress", save_with(:rose, [0, 4, 4, 4, 4, 5]))
+  expect notice(tab) == "Another tab got there first, so your Rose (2 2 3 4 5 5) has been replaced."
+  tab.click("Dismiss")
+
+  tab.store(:local, "progress", save_of(whole_game))
+  expect faces_of(tab, "Rose") == "0 4 4 4 4 5" and notice(tab) == ""
+
+  tab.store(:local, "progress", save_with(:mint, [2, 2, 2, 3, 3, 9]))
+  expect faces_of(tab, "Rose") == "2 2 3 4 5 5" and faces_of(tab, "Mint") == "2 2 2 3 3 9"
+  expect notice(tab) == mint_replaced
 }
 
 test "the notice comes into sight, covers no control, and leaves the pour's button where it was" {

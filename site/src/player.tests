@@ -87,3 +87,10 @@ pub fn finished_save(has_places: Bool) -> Text {
 }
 
 pub fn strongest_ever(tab: BrowserTab) -> Text { text_of(tab, ".scorecard div:last-child dd") }
+
+// The finished circle, as another tab saves it after pouring one die again.
+pub fn save_with(color: Color, faces: [Pips; 6]) -> Text {
+  var saved = Progress {}
+  saved.keep(poured_again(finished_circle(), color, faces) else panic("that die doesn't work"))
+  json.encode(saved)
+}

@@ -2,14 +2,14 @@
 import json { Json }
 import ./circle { Challenge, Circle, full_circle, last_die_closes_the_rest }
 import ./die { Die, ordinary }
-import ./ladder { Standing, challenge_between, is_same_game, standing_after }
+import ./ladder { Standing, challenge_between, is_ahead_of, is_same_game, standing_after }
 import ./old_saves
 import ./piece { Color, Piece }
 import ./strength { strength }
 
 // The counts are for this game, and the longest and strongest circles are for all time.
 pub data Progress {
-  // The dice in the order that they were made, which gives each its color.
+  // The dice in the order of their colors, which is the order that they were first made in.
   history: List<Die> = [],
   // Their order around the circle. It's empty until one closes, and in an old save.
   order: List<Color> = [],
@@ -31,10 +31,11 @@ pub fn Progress.count(edit self, pours: Size, hints: Size) {
   @hints.add_capped(hints)
 }
 
-// A tab may have missed another's save, so this only replaces a shorter circle of the same game.
+// A tab may have missed another's save, so this only replaces a circle of the same game, which is
+// shorter, or else finished and weaker.
 pub fn Progress.keep(edit self, circle: Circle) {
   spec saved = old @pieces()
-  spec is_ahead = is_same_game(saved, circle.pieces) and saved.size < circle.pieces.size
+  spec is_ahead = is_same_game(saved, circle.pieces) and is_ahead_of(circle.pieces, saved)
 
   // The same circle comes back, whatever rule then opens it.
   claim if is_ahead {
@@ -43,11 +44,12 @@ pub fn Progress.keep(edit self, circle: Circle) {
     @history == old @history and @order == old @order
   }
 
-  // A saved circle never shrinks, or turns into another game's.
+  // A saved circle never shrinks or turns into another game's, and a finished one never weakens.
   claim if old @circle() is some(was) {
     @circle() is some(now)
       and now.pieces.size >= was.pieces.size
       and is_same_game(was.pieces, now.pieces)
+      and (was.pieces.size < 12 or strength(now.pieces) >= strength(was.pieces))
   }
 
   claim @strongest_ever() == max(old @strongest_ever(), record_set_by(circle))
@@ -55,7 +57,7 @@ pub fn Progress.keep(edit self, circle: Circle) {
   @longest_circle = max(@longest_circle, circle.pieces.size)
   @strongest_circle = max(@strongest_circle, record_set_by(circle))
   pieces = @pieces()
-  if pieces.size >= circle.pieces.size or not is_same_game(pieces, circle.pieces) { return }
+  if not (is_same_game(pieces, circle.pieces) and is_ahead_of(circle.pieces, pieces)) { return }
 
   @history = history_of(circle)
   @order = circle.pieces.map(piece => piece.color)

@@ -1,5 +1,5 @@
 import ./ladder { first_rivals, first_standing, random_rivals }
-import ./player { whole_game }
+import ./player { finished_circle, poured_again, whole_game }
 
 const hopeless = Die { faces: [0, 0, 0, 0, 0, 21] }
 
@@ -42,4 +42,32 @@ test "a circle isn't saved over another game, or over one that's as long" {
   var saved = Progress { history }
   saved.keep(circle)
   expect saved == Progress { history, longest_circle: 3 }
+}
+
+test "of two finished circles the stronger is kept whole, or else the one that was saved first" {
+  start = finished_circle()
+  rose = poured_again(start, :rose, [0, 4, 4, 4, 4, 5]) else panic("it gives 40")
+  mint = poured_again(start, :mint, [2, 2, 2, 3, 3, 9]) else panic("it gives 40")
+  best = poured_again(start, :mint, [3, 3, 3, 3, 3, 6]) else panic("it gives 44")
+  for (first, second, kept, record) in [
+    (rose, mint, rose, 40),
+    (mint, rose, mint, 40),
+    (rose, best, best, 44),
+    (best, rose, best, 44),
+    (rose, start, rose, 40),
+  ] {
+    var saved = Progress { history: whole_game.map(faces => Die { faces }) }
+    saved.keep(first)
+    saved.keep(second)
+    expect saved.circle() == kept and saved.strongest_ever() == record
+  }
+}
+
+test "a shorter circle isn't replaced by one that's as long and stronger" {
+  var saved = Progress { history: first_rivals + [Die { faces: [1, 3, 3, 4, 5, 5] }] }
+  was = saved.circle() else panic("it's sound")
+  circle = Progress { history: five_dice().history[..3] }.circle() else panic("it's sound")
+  expect strength(circle.pieces) > strength(was.pieces)
+  saved.keep(circle)
+  expect saved.circle() == was
 }

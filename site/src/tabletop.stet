@@ -1,11 +1,14 @@
 // The dice that the player has, and every way in which they can change.
-import ./circle { Circle }
+import ./circle { Circle, full_circle }
 import ./die { Die }
-import ./ladder { Standing, first_rivals, first_standing, is_same_game, standing_after }
+import ./ladder {
+  Standing, first_rivals, first_standing, is_ahead_of, is_same_game, standing_after,
+}
 import ./loss { Loss, is_gone, loss_between }
 import ./piece { Piece }
 import ./pour { Pour }
 import ./progress { Progress }
+import ./strength { strength }
 
 // A circle that has just closed stays on show, with its challenge, until the player moves on.
 pub type Tabletop {
@@ -18,6 +21,12 @@ pub type Tabletop {
   claim every method except [judge, follow, begin_anew] { is_same_circle(@pieces(), old @pieces()) }
   // Nor does any other method report a loss, or drop the report of one.
   claim every method except [follow, begin_anew, dismiss_loss] { @loss == old @loss }
+  // Within a game, a finished circle keeps its twelve dice, and never gets weaker.
+  claim every method except [begin_anew] {
+    if old @pieces().size == 12 and is_same_game(old @pieces(), @pieces()) {
+      @pieces().size == 12 and strength(@pieces()) >= strength(old @pieces())
+    }
+  }
 
 spec fn is_same_circle(now: [Piece], before: [Piece]) -> Bool {
   now == before or any seat in 0..before.size { now == before[seat..] + before[..seat] }
@@ -82,11 +91,18 @@ pub fn Tabletop.follow(edit self, saved: Progress) -> Bool {
   // The player is only left with fewer dice if a new game was saved.
   claim @pieces().size >= old @pieces().size or not is_same_game(old @pieces(), @pieces())
 
-  // A longer circle, or another game, is always taken up.
+  // A longer circle, a stronger finished one, or another game, is always taken up.
   claim if saved.standing() is some(theirs)
-      and (theirs.pieces().size > old @pieces().size
+      and (is_ahead_of(theirs.pieces(), old @pieces())
         or not is_same_game(old @pieces(), theirs.pieces())) {
     @standing == theirs
+  }
+
+  // Between two finished circles that are as strong, the saved one wins.
+  claim if saved.circle() is some(theirs)
+      and theirs.pieces.size == 12
+      and strength(theirs.pieces) >= strength(old @pieces()) {
+    @pieces() == theirs.pieces
   }
 
   // No poured die goes without a word, and there's no new word unless one went.
@@ -97,8 +113,12 @@ pub fn Tabletop.follow(edit self, saved: Progress) -> Bool {
   }
 
   standing = saved.standing() else return false
-  is_behind = is_same_game(@pieces(), standing.pieces()) and standing.pieces().size < @pieces().size
-  if is_behind or standing == @standing { return false }
+  is_behind =
+    is_same_game(@pieces(), standing.pieces()) and is_ahead_of(@pieces(), standing.pieces())
+
+  // Another tab's pour or hint saves the same twelve dice, and is no reason to clear this bench.
+  has_same_twelve = @pieces().size == full_circle and standing.pieces() == @pieces()
+  if is_behind or has_same_twelve or standing == @standing { return false }
   self = Tabletop { standing, loss: loss_between(@pieces(), standing.pieces()) else @loss }
   true
 }
