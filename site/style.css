@@ -60,6 +60,8 @@ h2, h3 { font-family: var(--font-heading) }
 
 .brief h2 { margin: 0; font-size: clamp(1.2rem, 2.6vw, 2rem); line-height: 1.25 }
 .brief p { margin: 0.35rem 0 0; color: var(--faint); font-size: 1rem }
+.brief p span { display: inline-block }
+.brief p b { color: var(--cream) }
 
 .panel {
   padding: 0.65rem 0.9rem;
@@ -148,6 +150,7 @@ dialog { border: 1px solid #ffffff24; background: var(--felt); color: var(--crea
 
   /* The verdict takes the same room as the challenge, so the button stays under the thumb. */
   .brief { display: grid; align-content: center; height: 4.6rem; padding: 0 }
+  .pouring-again .brief { height: 5.4rem }
   .brief h2 { font-size: 1.15rem }
   .brief p { margin: 0; font-size: 0.8rem; line-height: 1.3 }
 }

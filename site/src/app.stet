@@ -1,6 +1,6 @@
 // The page's frame, and its keys.
 import widgets/dialog
-import ./bench { Bench }
+import ./bench { Aids, Bench }
 import ./brief { Brief }
 import ./circle { Challenge, full_circle }
 import ./duel { Duel, Link }
@@ -31,6 +31,10 @@ claim never uses Tabletop.follow except [game.follow_other_tabs]
 claim before saves.keep(circle) {
   any Tabletop.judge(judged, _) returned _ { judged.closed_circle == circle }
 }
+
+// A die is only poured again if it's chosen at the finale, and only its own button calls that off.
+claim never uses Tabletop.pour_again except [Finale]
+claim never uses Tabletop.keep_old_die except [Aids]
 
 // Only a new game takes dice away, and only New game and the finale's button begin one.
 claim never uses Tabletop.begin_anew except [game.begin_anew]
@@ -77,7 +81,7 @@ view Page() {
 }
 
 view Workshop(challenge: Challenge) {
-  <main class="workshop">
+  <main class="workshop" class.pouring-again={challenge.repour is not none}>
     <Brief challenge={challenge}/>
     <Bench challenge={challenge}/>
     <Goals challenge={challenge}/>
@@ -97,13 +101,17 @@ view CircleSoFar(challenge: Challenge) {
     <h3>"Your circle"</h3>
     <p>
       "Each die beats the one that it points to: it rolls higher more often than lower. "
-      "Can you grow the circle to {full_circle}?"
+      if challenge.repour is none {
+        "Can you grow the circle to {full_circle}?"
+      } else {
+        "Wider wins make it stronger."
+      }
     </p>
     <Ring
       pieces={game.pieces}
       is_locked={game.is_pouring}
       on.choose={@chosen = value}
-      missing={if game.closed_circle is none { challenge.new_color() } else { none }}
+      missing={if game.closed_circle is none and challenge.repour is none { challenge.new_color() } else { none }}
     />
     <p class="tip">"Choose a die to roll it against the one that beats it."</p>
     <Scorecard/>

@@ -52,6 +52,15 @@
 
 .aids { display: grid; grid-template-columns: 1fr 1fr; gap: 0.5rem }
 
+/* The first column has a set width, since its words change. */
+.aids:has(> :nth-child(3)) { grid-template-columns: 33% auto auto; gap: 0.35rem }
+
+.aids:has(> :nth-child(3)) button {
+  gap: 0.25rem;
+  padding-inline: 0.25rem;
+  font-size: min(0.85rem, 3.4vw);
+}
+
 .pour-button {
   height: 3.5rem;
   border: 0;

@@ -56,22 +56,27 @@ view PourButton() {
   </button>
 }
 
-view Aids(challenge: Challenge) {
+pub view Aids(challenge: Challenge) {
   <div class="aids">
     if game.is_pouring {
       <button on.click={game.abandon_pour()}><Icon name={icons.undo_2}/>"Stop pouring"</button>
     } else if game.phase == :ready and sketch.planned is not none {
       <button on.click={sketch.clear()}><Icon name={icons.eraser}/>"Drop the plan"</button>
     } else {
-      <button disabled={not game.can_plan} on.click={game.begin_plan()}>
+      <button disabled={not game.is_between_pours} on.click={game.begin_plan()}>
         <Icon name={icons.pencil}/>"Plan it first"
       </button>
     }
     <button
-      disabled={not game.can_plan or game.has_working_plan}
+      disabled={not game.is_between_pours or game.has_working_plan}
       on.click={game.take_hint(challenge)}
     >
       <Icon name={icons.lightbulb}/>"Hint"
     </button>
+    if challenge.repour is not none {
+      <button disabled={not game.is_between_pours} on.click={game.keep_old_die()}>
+        "Keep the old {challenge.new_color().title}"
+      </button>
+    }
   </div>
 }

@@ -5,11 +5,26 @@ import ./die { Die, tally }
 import ./faces { Name }
 import ./game
 import ./piece { Piece }
+import ./strength { strength }
 
 pub view Brief(challenge: Challenge) {
   <div class="brief" role="status">
     if game.poured is some(die) {
       <Verdict challenge={challenge} die={die}/>
+    } else if challenge.repour is some(repour) {
+      <h2>
+        "Pour a new " <Name color={challenge.new_color()}/>
+        " that beats " <Name color={challenge.to_beat().color}/>
+        " and loses to " <Name color={challenge.to_lose_to().color}/>
+      </h2>
+      <p>
+        <span>
+          "Old {repour.old_piece().name()}: " <b>{repour.old_piece().die.sorted().spelled()}</b>
+          ". Strength to pass: " <b>{repour.strength_to_pass()}</b> "."
+        </span>
+        " "
+        <span>"{challenge.answers.size} of the {catalog.dice.size} possible dice would work."</span>
+      </p>
     } else {
       <h2>
         "Pour a die that beats " <Name color={challenge.to_beat().color}/>
@@ -25,9 +40,15 @@ pub view Brief(challenge: Challenge) {
 view Verdict(challenge: Challenge, die: Die) {
   <h2>
     if game.closed_circle is some(circle) {
-      "You’ve closed a circle of {circle.pieces.size}!"
+      if challenge.repour is some(repour) {
+        "Stronger: from {repour.strength_to_pass()} to {strength(circle.pieces)}!"
+      } else {
+        "You’ve closed a circle of {circle.pieces.size}!"
+      }
     } else if challenge.twin_of(die) is some(twin) {
       "That’s " <Name color={twin.color}/> " again. The circle needs a new die."
+    } else if challenge.repour?.strength_with(die) is not none {
+      "That keeps the circle, but makes it no stronger."
     } else {
       "That one doesn’t close the circle."
     }

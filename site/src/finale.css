@@ -9,6 +9,9 @@
 
 .panel { display: grid; gap: 0.75rem; padding: 1rem }
 
+.offer { display: grid; align-items: center; min-height: 2.25rem; text-align: center }
+.offer p { margin: 0; color: var(--faint) }
+
 @media (width < 56rem) {
   .finale { grid-template: "brief" "ring" "duel" / minmax(0, 32rem) }
 }

@@ -3,7 +3,7 @@ import ./circle { Challenge, Circle }
 import ./die { Die, Pips, ordinary }
 import ./in_play
 import ./ladder
-import ./piece { Piece }
+import ./piece { Color, Piece }
 import ./saves
 import ./sketch
 import ./sound
@@ -35,7 +35,7 @@ pub live faces_on_show: List<Pips> = match (@phase, sketch.planned) {
 // The same faces, if they make a whole die.
 pub live die_on_show = if @phase == :ready { sketch.planned } else { @poured }
 
-pub live can_plan = not @is_pouring and @closed_circle is none
+pub live is_between_pours = not @is_pouring and @closed_circle is none
 pub live has_working_plan = circle_closed_by(sketch.planned) is not none
 
 pub live next_standing = @closed_circle.map(circle => ladder.standing_after(circle))
@@ -113,6 +113,16 @@ fn finish_die() {
 fn move_on() {
   if @closed_circle is none { return refill_funnel() }
   in_play.move_on()
+  clear_bench()
+}
+
+pub fn pour_again(color: Color) {
+  in_play.pour_again(color)
+  clear_bench()
+}
+
+pub fn keep_old_die() {
+  in_play.keep_old_die()
   clear_bench()
 }
 

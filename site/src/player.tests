@@ -94,3 +94,10 @@ pub fn save_with(color: Color, faces: [Pips; 6]) -> Text {
   saved.keep(poured_again(finished_circle(), color, faces) else panic("that die doesn't work"))
   json.encode(saved)
 }
+
+pub fn choose(tab: BrowserTab, name: Str) { tab.click(css(".seat.color-{name.lower_ascii()}")) }
+
+pub fn choose_to_pour_again(tab: BrowserTab, name: Str) {
+  choose(tab, name)
+  tab.click("Pour {name} again")
+}

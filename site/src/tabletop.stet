@@ -1,13 +1,14 @@
 // The dice that the player has, and every way in which they can change.
-import ./circle { Circle, full_circle }
+import ./circle { Challenge, Circle, full_circle }
 import ./die { Die }
 import ./ladder {
   Standing, first_rivals, first_standing, is_ahead_of, is_same_game, standing_after,
 }
 import ./loss { Loss, is_gone, loss_between }
-import ./piece { Piece }
+import ./piece { Color, Piece }
 import ./pour { Pour }
 import ./progress { Progress }
+import ./repour { Repour, would_work }
 import ./strength { strength }
 
 // A circle that has just closed stays on show, with its challenge, until the player moves on.
@@ -50,15 +51,48 @@ pub fn Tabletop.has_poured_die(self) -> Bool {
   @pieces().size > 2
 }
 
+// The die that the player has chosen to pour again, until it's been replaced.
+pub fn Tabletop.repour(self) -> Repour? {
+  :playing(challenge) = @standing else return none
+  if @closed_circle is none { challenge.repour } else { none }
+}
+
+pub fn Tabletop.pour_again(edit self, color: Color) {
+  claim if old @standing is :finished(circle) and Challenge.again(circle, color) is some(challenge) {
+    @standing == :playing(challenge) and @closed_circle == old @closed_circle
+  } else {
+    identical(self, old self)
+  }
+
+  :finished(circle) = @standing else return
+  @standing = :playing(Challenge.again(circle, color) else return)
+}
+
+pub fn Tabletop.keep_old_die(edit self) {
+  claim if old @repour() is some(repour) { @standing == :finished(repour.circle) } else { identical(self, old self) }
+
+  if @repour() is some(repour) { @standing = :finished(repour.circle) }
+}
+
 pub fn Tabletop.judge(edit self, pour: Pour) {
   spec before = old @pieces()
 
   // No die is lost, and the only one that can join is the pour's, once its last pip has landed.
-  claim @pieces() == before
+  claim old @repour() is not none
+    or @pieces() == before
     or (pour.pips_left == 0
       and @pieces().size == before.size + 1
       and before.is_prefix_of(@pieces())
       and @pieces()[before.size].die.faces == pour.faces)
+
+  // Pouring again changes only the die that was chosen, and only by a pour that works.
+  claim if old @repour() is some(repour) {
+    if pour.finished_die() is some(die) and would_work(before, repour.seat, die) {
+      @pieces() == before.with_item_at(repour.seat, Piece { color: before[repour.seat].color, die })
+    } else {
+      @pieces() == before
+    }
+  }
 
   // It does join if it meets the challenge.
   claim if old @closed_circle is none

@@ -1,0 +1,115 @@
+// Pouring a die again, as the player sees it. repour.tests has the rule.
+import test_tabs { BrowserTab, css, wait }
+import ./player {
+  choose, choose_to_pour_again, finished_save, let_pips_land, open_game, pips_left, pour,
+  strongest_ever, text_of,
+}
+
+with test_tabs
+
+const twelve = "Ember 2 3 4 4 4 4 Honey 3 3 3 4 4 4 Lilac 3 3 3 3 4 5 Ruby 2 2 2 3 6 6 "
+  + "Toffee 0 2 2 5 6 6 Jade 0 3 3 5 5 5 Mint 2 2 2 5 5 5 Cobalt 2 2 2 2 5 8 "
+  + "Sky 1 1 4 5 5 5 Rose 2 2 3 4 5 5 Lime 2 2 4 4 4 5 Pearl 1 4 4 4 4 4"
+
+fn open_finale(has_places: Bool = true) -> BrowserTab {
+  tab = open_game()
+  tab.store(:local, "progress", finished_save(has_places))
+  tab
+}
+
+fn ring(tab: BrowserTab) -> Text { text_of(tab, ".seat b, .seat span") }
+
+fn is_at_finale(tab: BrowserTab) -> Bool { tab.is_visible("Play again with new rivals") }
+
+test "each die of a saved circle is offered, with its count, or says why it isn't" {
+  set_time_limit(120s)
+  tab = open_finale(has_places: each(true, false))
+  tab.reload()
+  expect ring(tab) == twelve and text_of(tab, ".strength") == "strength 32"
+  for (name, count) in [
+    ("Lilac", 7), ("Toffee", 20), ("Jade", 1), ("Mint", 33), ("Cobalt", 4), ("Rose", 12),
+    ("Lime", 11),
+  ] {
+    choose_to_pour_again(tab, name)
+    expect text_of(tab, ".brief p").ends_with(". {count} of the 331 possible dice would work.")
+    tab.click("Keep the old {name}")
+  }
+
+  for name in ["Pearl", "Ember", "Honey"] {
+    choose(tab, name)
+    expect text_of(tab, ".offer") == "No die would be stronger here."
+  }
+
+  for name in ["Ruby", "Sky"] {
+    choose(tab, name)
+    expect text_of(tab, ".offer") == "{name} stays as it was dealt."
+  }
+}
+
+test "a die that works takes the old one's color and seat, and is saved at once" {
+  set_time_limit(120s)
+  tab = open_finale(has_places: each(true, false))
+  choose_to_pour_again(tab, "Mint")
+  expect text_of(tab, ".brief h2") == "Pour a new Mint that beats Cobalt and loses to Jade"
+  expect text_of(tab, ".brief p").starts_with("Old Mint: 2 2 2 5 5 5. Strength to pass: 32.")
+  pour(tab, [3, 3, 3, 3, 3])
+  expect text_of(tab, ".brief h2") == "Stronger: from 32 to 44!"
+  expect text_of(tab, ".brief p") == "It beats Cobalt 25–11, and loses to Jade 11–15."
+  expect text_of(tab, ".notice") == "" and tab.is_disabled("Keep the old Mint")
+
+  if each(true, false) { tab.reload() } else { tab.press("space") }
+  expect is_at_finale(tab) and ring(tab) == twelve.replace("Mint 2 2 2 5 5 5", "Mint 3 3 3 3 3 6")
+  expect text_of(tab, ".strength") == "strength 44" and strongest_ever(tab) == "44"
+}
+
+test "misses and a stopped pour change no die, and count on the scorecard" {
+  set_time_limit(120s)
+  tab = open_finale()
+  choose_to_pour_again(tab, "Mint")
+  pour(tab, [0, 0, 3, 3, 5])
+  expect text_of(tab, ".brief h2") == "That keeps the circle, but makes it no stronger."
+  tab.click("Try again")
+  pour(tab, [4, 3, 4, 3, 4])
+  expect text_of(tab, ".brief h2") == "That’s Honey again. The circle needs a new die."
+  tab.click("Try again")
+  tab.press("space")
+  let_pips_land(tab, 2)
+  expect tab.is_disabled("Keep the old Mint")
+  for _ in 0..2 { tab.press("escape") }
+  expect text_of(tab, "#pour") == "Pour" and ring(tab) == twelve
+
+  if each(true, false) { tab.click("Keep the old Mint") } else { tab.reload() }
+  expect is_at_finale(tab) and ring(tab) == twelve
+  expect text_of(tab, ".scorecard dd") == "3 0 12 32"
+}
+
+test "the old die and one that breaks a link miss as they always have, and leave the bench clear" {
+  set_time_limit(120s)
+  tab = open_finale()
+  choose_to_pour_again(tab, "Mint")
+  pour(tab, [5, 2, 5, 2, 5])
+  expect text_of(tab, ".brief h2") == "That’s Mint again. The circle needs a new die."
+  tab.click("Try again")
+  pour(tab, [0, 0, 3, 6, 6])
+  expect text_of(tab, ".brief h2") == "That one doesn’t close the circle."
+  tab.click("Keep the old Mint")
+  choose_to_pour_again(tab, "Rose")
+  expect text_of(tab, "#pour") == "Pour" and pips_left(tab) == 21
+}
+
+test "a die is taken though one of its links weakens" {
+  tab = open_finale()
+  choose_to_pour_again(tab, "Lilac")
+  pour(tab, [2, 2, 3, 3, 3])
+  expect text_of(tab, ".brief h2") == "Stronger: from 32 to 39!"
+  expect text_of(tab, ".brief p") == "It beats Ruby 15–12, and loses to Honey 6–21."
+}
+
+// Steady's 3.8 beats a second make 18 in 4.9 seconds, and the first pip lands on the third.
+test "the pace is the twelfth die's" {
+  tab = open_finale()
+  choose_to_pour_again(tab, "Mint")
+  tab.press("space")
+  wait(4900ms)
+  expect pips_left(tab) == 5
+}
