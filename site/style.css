@@ -150,7 +150,7 @@ dialog { border: 1px solid #ffffff24; background: var(--felt); color: var(--crea
 
   /* The verdict takes the same room as the challenge, so the button stays under the thumb. */
   .brief { display: grid; align-content: center; height: 4.6rem; padding: 0 }
-  .pouring-again .brief { height: 5.4rem }
+  .pouring-again .brief, .finale .brief { height: 5.4rem }
   .brief h2 { font-size: 1.15rem }
   .brief p { margin: 0; font-size: 0.8rem; line-height: 1.3 }
 }

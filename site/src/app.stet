@@ -109,6 +109,7 @@ view CircleSoFar(challenge: Challenge) {
     </p>
     <Ring
       pieces={game.pieces}
+      current={challenge.repour?.old_piece().color}
       is_locked={game.is_pouring}
       on.choose={@chosen = value}
       missing={if game.closed_circle is none and challenge.repour is none { challenge.new_color() } else { none }}

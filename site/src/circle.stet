@@ -131,6 +131,13 @@ pub fn Challenge.again(circle: Circle, color: Color) -> Challenge? {
   Challenge { chain: circle.pieces, repour, answers }
 }
 
+// The dice that can be poured again.
+pub fn Circle.offers(self) -> List<Color> {
+  claim every color: Color { result.has(color) == (Challenge.again(self, color) is not none) }
+
+  Color.all.filter(color => Challenge.again(self, color) is not none)
+}
+
 pub fn Challenge.to_beat(self) -> Piece { @repour?.to_beat() else @chain[0] }
 
 pub fn Challenge.to_lose_to(self) -> Piece { @repour?.to_lose_to() else @chain[@chain.size - 1] }

@@ -2,7 +2,7 @@
   --grid-width: 12rem;
   display: grid;
   grid-template: "brief brief" "ring duel" / minmax(0, max(26rem, 100dvh - 11.5rem)) 25rem;
-  align-items: center;
+  align-items: start;
   justify-content: center;
   gap: 0.75rem 3rem;
 }

@@ -1,5 +1,6 @@
-// The end of a game, with the whole circle laid out to try on a friend.
-import ./circle { Challenge, Circle }
+// The end of a game, with the whole circle laid out to try on a friend, or to strengthen.
+import icons { Icon }
+import ./circle { Circle }
 import ./duel { Duel, Link }
 import ./game
 import ./new_game
@@ -8,31 +9,47 @@ import ./ring { Ring }
 import ./scorecard { Scorecard }
 
 pub view Finale(circle: Circle) {
-  var chosen = Link { winner: circle.pieces[circle.pieces.size - 1], loser: circle.pieces[0] }
+  var chosen: Link? = none
+  live offers = circle.offers()
+  live first_link = Link { winner: circle.pieces[circle.pieces.size - 1], loser: circle.pieces[0] }
 
   <main class="finale">
     <div class="brief" role="status">
       <h2>"{circle.pieces.size} dice, and none of them is the best"</h2>
-      <p>"Let a friend choose any die. You have one that beats it."</p>
+      <p>
+        <span>"Let a friend choose any die. You have one that beats it."</span>
+        " "
+        if @offers.is_empty() {
+          <span>"No single pour can make this circle stronger."</span>
+        } else {
+          <span>"Dice marked " <Icon name={icons.circle_plus}/> " can be poured again."</span>
+        }
+      </p>
     </div>
-    <Ring pieces={circle.pieces} on.choose={@chosen = value}/>
+    <Ring
+      pieces={circle.pieces}
+      marked={@offers}
+      current={@chosen?.loser.color}
+      on.choose={@chosen = value}
+    />
     <section class="panel">
-      <Offer circle={circle} color={@chosen.loser.color}/>
-      <Duel link={@chosen}/>
+      <Offer offers={@offers} chosen={@chosen?.loser.color}/>
+      <Duel link={@chosen else @first_link}/>
       <Scorecard/>
       <button on.click={new_game.ask()}>"Play again with new rivals"</button>
     </section>
   </main>
 }
 
-view Offer(circle: Circle, color: Color) {
+view Offer(offers: [Color], chosen: Color?) {
   <div class="offer" role="status">
-    if Challenge.again(circle, color) is not none {
-      <button class="primary" on.click={game.pour_again(color)}>"Pour {color.title} again"</button>
-    } else if color is :ruby | :sky {
-      <p>"{color.title} stays as it was dealt."</p>
-    } else {
-      <p>"No die would be stronger here."</p>
+    match chosen {
+      none => <p>"Choose any die in the circle."</p>
+      some(color) if offers.has(color) => <button class="primary" on.click={game.pour_again(color)}>
+        "Pour {color.title} again"
+      </button>
+      some(color) if color is :ruby | :sky => <p>"{color.title} stays as it was dealt."</p>
+      some(_) => <p>"No die would be stronger here."</p>
     }
   </div>
 }

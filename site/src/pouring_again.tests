@@ -19,6 +19,10 @@ fn open_finale(has_places: Bool = true) -> BrowserTab {
 
 fn ring(tab: BrowserTab) -> Text { text_of(tab, ".seat b, .seat span") }
 
+fn marked(tab: BrowserTab) -> Text { text_of(tab, ".seat:has(.offered) b") }
+
+const no_single_pour = "No single pour can make this circle stronger."
+
 fn is_at_finale(tab: BrowserTab) -> Bool { tab.is_visible("Play again with new rivals") }
 
 test "each die of a saved circle is offered, with its count, or says why it isn't" {
@@ -26,6 +30,9 @@ test "each die of a saved circle is offered, with its count, or says why it isn'
   tab = open_finale(has_places: each(true, false))
   tab.reload()
   expect ring(tab) == twelve and text_of(tab, ".strength") == "strength 32"
+  expect marked(tab) == "Lilac Toffee Jade Mint Cobalt Rose Lime"
+  expect tab.is_visible("Mint: 2 2 2 5 5 5, can be poured again")
+    and not tab.is_visible(no_single_pour)
   for (name, count) in [
     ("Lilac", 7), ("Toffee", 20), ("Jade", 1), ("Mint", 33), ("Cobalt", 4), ("Rose", 12),
     ("Lime", 11),
@@ -103,6 +110,48 @@ test "a die is taken though one of its links weakens" {
   pour(tab, [2, 2, 3, 3, 3])
   expect text_of(tab, ".brief h2") == "Stronger: from 32 to 39!"
   expect text_of(tab, ".brief p") == "It beats Ruby 15–12, and loses to Honey 6–21."
+}
+
+test "a shorter circle has no die to pour again" {
+  tab = open_game()
+  pour(tab, [3, 3, 3, 4, 4])
+  choose(tab, "Honey")
+  expect marked(tab) == "" and not tab.is_visible("Pour Honey again")
+}
+
+test "six pours take the circle to where no single pour can make it stronger" {
+  set_time_limit(180s)
+  tab = open_finale()
+  tab.click("Brisk")
+  var before = 32
+  for (name, faces, after) in [
+    ("Mint", [3, 3, 3, 3, 3], 44),
+    ("Jade", [0, 4, 4, 4, 4], 56),
+    ("Toffee", [0, 1, 5, 5, 5], 65),
+    ("Lilac", [2, 3, 3, 3, 3], 73),
+    ("Rose", [0, 3, 4, 4, 5], 79),
+    ("Cobalt", [2, 2, 2, 2, 6], 81),
+  ] {
+    choose_to_pour_again(tab, name)
+    pour(tab, faces)
+    expect text_of(tab, ".brief h2") == "Stronger: from {before} to {after}!"
+    tab.click("See the whole circle")
+    before = after
+  }
+
+  expect marked(tab) == "" and tab.is_visible(no_single_pour) and strongest_ever(tab) == "81"
+}
+
+test "the same die can be poured again and again" {
+  set_time_limit(120s)
+  tab = open_finale()
+  choose_to_pour_again(tab, "Mint")
+  pour(tab, [9, 3, 3, 2, 2])
+  tab.press("space")
+  choose_to_pour_again(tab, "Mint")
+  expect text_of(tab, ".brief p").starts_with("Old Mint: 2 2 2 3 3 9. Strength to pass: 40.")
+  pour(tab, [3, 3, 3, 3, 3])
+  expect text_of(tab, ".brief h2") == "Stronger: from 40 to 44!"
 }
 
 // Steady's 3.8 beats a second make 18 in 4.9 seconds, and the first pip lands on the third.

@@ -91,6 +91,26 @@ svg { display: block; width: 100%; overflow: visible; animation: fade-in 0.9s }
 .seat .two-digits { font-size: 0.8em; letter-spacing: -0.05em }
 .seat span { border-radius: 25%; background: #ffffff70 }
 
+.seat[aria-current="true"]::before {
+  content: "";
+  position: absolute;
+  inset: -7% -7% -13%;
+  border: 2px solid var(--cream);
+  border-radius: 22%;
+}
+
+/* The mark goes on the corner that's farthest from the hub, where it covers no arrow or score. */
+.seat .offered {
+  position: absolute;
+  top: calc(50% - 54% * clamp(-1, 99 * cos(var(--angle) - 9deg), 1));
+  left: calc(50% + 52% * clamp(-1, 99 * sin(var(--angle) + 9deg), 1));
+  translate: -50% -50%;
+  border-radius: 50%;
+  background: var(--felt);
+  color: var(--cream);
+  font-size: 1.35em;
+}
+
 .vacant {
   outline: 2px dashed var(--die);
   outline-offset: -2px;

@@ -1,4 +1,5 @@
 // The circle of dice, with an arrow from each die to the one that it beats.
+import icons { Icon }
 import math { tau }
 import ./die { face_count, tally }
 import ./duel { Link }
@@ -30,8 +31,15 @@ fn point_at(angle: F64, radius: F64) -> Text {
 }
 
 // If `missing` is a color, the circle is open, and has an empty seat for that die after the last
-// one.
-pub view Ring(pieces: [Piece], missing: Color? = none, is_locked: Bool = false, on.choose: Link) {
+// one. The `marked` dice can be poured again.
+pub view Ring(
+  pieces: [Piece],
+  missing: Color? = none,
+  marked: [Color] = [],
+  current: Color? = none,
+  is_locked: Bool = false,
+  on.choose: Link,
+) {
   live seating = Seating(pieces, pieces.size + (if missing is none { 0 } else { 1 }))
 
   <div
@@ -60,6 +68,8 @@ pub view Ring(pieces: [Piece], missing: Color? = none, is_locked: Bool = false, 
         piece={piece}
         beaten_by={pieces.get((seat - 1).floor_mod(@seating.count))}
         angle={@seating.angle(seat)}
+        is_marked={marked.has(piece.color)}
+        is_current={current == piece.color}
         is_locked={is_locked}
         on.choose={on.choose(value)}
       />
@@ -73,18 +83,31 @@ pub view Ring(pieces: [Piece], missing: Color? = none, is_locked: Bool = false, 
   </div>
 }
 
-view Seat(piece: Piece, beaten_by: Piece?, angle: F64, is_locked: Bool, on.choose: Link) {
+view Seat(
+  piece: Piece,
+  beaten_by: Piece?,
+  angle: F64,
+  is_marked: Bool,
+  is_current: Bool,
+  is_locked: Bool,
+  on.choose: Link,
+) {
   live die = piece.die.sorted()
+  live remark = if is_marked { ", can be poured again" } else { "" }
 
   <button
     class="seat color-{piece.color.name}"
     style.--angle="{angle}deg"
-    aria-label="{piece.name()}: {@die.spelled()}"
+    aria-label="{piece.name()}: {@die.spelled()}{@remark}"
+    aria-current={is_current}
     disabled={is_locked or beaten_by is none}
     on.click={if beaten_by is some(winner) { on.choose(Link { winner, loser: piece }) }}
   >
     <b>{piece.name()}</b>
     for face, pips in @die.faces key face { <span class.two-digits={pips > 9}>{pips}</span> }
+    if is_marked {
+      <i class="offered"><Icon name={icons.circle_plus}/></i>
+    }
   </button>
 }
 
