@@ -61,7 +61,7 @@ h2, h3 { font-family: var(--font-heading) }
 .brief h2 { margin: 0; font-size: clamp(1.2rem, 2.6vw, 2rem); line-height: 1.25 }
 .brief p { margin: 0.35rem 0 0; color: var(--faint); font-size: 1rem }
 .brief p span { display: inline-block }
-.brief p b { color: var(--cream) }
+.brief p b:not(.die-name) { color: var(--cream) }
 
 .panel {
   padding: 0.65rem 0.9rem;

@@ -63,7 +63,7 @@ pub view Aids(challenge: Challenge) {
     } else if game.phase == :ready and sketch.planned is not none {
       <button on.click={sketch.clear()}><Icon name={icons.eraser}/>"Drop the plan"</button>
     } else {
-      <button disabled={not game.is_between_pours} on.click={game.begin_plan()}>
+      <button disabled={not game.is_between_pours} on.click={game.begin_plan(challenge)}>
         <Icon name={icons.pencil}/>"Plan it first"
       </button>
     }

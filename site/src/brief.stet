@@ -11,27 +11,23 @@ pub view Brief(challenge: Challenge) {
   <div class="brief" role="status">
     if game.poured is some(die) {
       <Verdict challenge={challenge} die={die}/>
-    } else if challenge.repour is some(repour) {
-      <h2>
-        "Pour a new " <Name color={challenge.new_color()}/>
-        " that beats " <Name color={challenge.to_beat().color}/>
-        " and loses to " <Name color={challenge.to_lose_to().color}/>
-      </h2>
-      <p>
-        <span>
-          "Old {repour.old_piece().name()}: " <b>{repour.old_piece().die.sorted().spelled()}</b>
-          ". Strength to pass: " <b>{repour.strength_to_pass()}</b> "."
-        </span>
-        " "
-        <span>"{challenge.answers.size} of the {catalog.dice.size} possible dice would work."</span>
-      </p>
     } else {
       <h2>
         "Pour a die that beats " <Name color={challenge.to_beat().color}/>
         " and loses to " <Name color={challenge.to_lose_to().color}/>
       </h2>
       <p>
-        "{challenge.answers.size} of the {catalog.dice.size} possible dice would close this circle."
+        chances = "{challenge.answers.size} of the {catalog.dice.size} possible dice"
+        if challenge.repour is some(repour) {
+          <span>
+            "Old " <Name color={challenge.new_color()}/> ": " <b>{repour.old_piece().die.sorted().spelled()}</b>
+            ". Strength to pass: " <b>{repour.strength_to_pass()}</b> "."
+          </span>
+          " "
+          <span>"{chances} would work."</span>
+        } else {
+          "{chances} would close this circle."
+        }
       </p>
     }
   </div>

@@ -6,6 +6,8 @@ import ./plan { pips_from_answer }
 import ./sketch
 import ./strength { strength }
 
+const how_to_move = "To move a pip, choose its face and then another."
+
 pub fn advice(challenge: Challenge) -> Text {
   if game.poured is some(die) { return after_pour(challenge, die) }
   match (game.phase, sketch.planned) {
@@ -30,11 +32,16 @@ fn about_plan(challenge: Challenge, plan: Die) -> Text {
   if sketch.lifted is not none { return "Now choose the face to put that pip on." }
   if game.has_working_plan { return "This plan works. Now pour it!" }
   if challenge.twin_of(plan) is some(twin) {
+    // A plan begins as the old die, so that's no mistake.
+    if twin.color == challenge.new_color() { return "That’s the old {twin.name()}. {how_to_move}" }
     return "That’s {twin.name()} again, and the circle needs a new die."
   }
 
-  move =
-    sketch.hinted else return "To move a pip, choose its face and then another."
+  move = sketch.hinted else {
+    keeps_circle = challenge.repour?.strength_with(plan) is not none
+    return if keeps_circle { "This plan keeps the circle, but makes it no stronger." } else { how_to_move }
+  }
+
   "A pip moved from face {move.from + 1} to face {move.to + 1}. That leaves {distance(challenge, plan)} to move."
 }
 

@@ -12,5 +12,5 @@
 }
 
 .forecast > b { color: var(--faint) }
-p { flex: 1 1 auto; display: grid; justify-items: center; margin: 0 }
+p { flex: 1 1 auto; display: grid; justify-items: center; min-width: 3.75rem; margin: 0 }
 strong { display: flex; align-items: center; gap: 0.3rem }

@@ -13,6 +13,14 @@ pub view Forecast(challenge: Challenge, plan: Die) {
     <b>"Plan"</b>
     <Half verb="Beat" rival={@weaker} plan={plan} is_met={plan.beats(@weaker.die)}/>
     <Half verb="Lose to" rival={@stronger} plan={plan} is_met={@stronger.die.beats(plan)}/>
+    if challenge.repour is some(repour) {
+      <p>
+        <span>"Strength "</span>
+        <strong>
+          if repour.strength_with(plan) is some(strength) { {strength} } else { "no circle" }
+        </strong>
+      </p>
+    }
   </div>
 }
 

@@ -1,5 +1,5 @@
 import test_tabs { BrowserTab, css }
-import ./player { let_pips_land, open_game, pour, resume_game, text_of }
+import ./player { choose_to_pour_again, let_pips_land, open_game, pour, resume_game, text_of }
 
 with test_tabs
 
@@ -38,9 +38,46 @@ test "the forecast stays with the plan through a pour, while the grids judge wha
   expect forecast(tab) == planned and text_of(tab, ".goal .stamp") == "No No"
 }
 
+test "a plan for a die that's poured again begins as the old die, and shows its strength" {
+  set_time_limit(120s)
+  tab = resume_game(12)
+  choose_to_pour_again(tab, "Jade")
+  tab.click("Plan it first")
+  expect text_of(tab, ".tray span") == "0 3 3 5 5 5"
+  expect forecast(tab) == "Beat Mint Yes 15–12 Lose to Toffee Yes 15–17 Strength 32"
+  expect text_of(tab, ".coach").starts_with("That’s the old Jade. To move a pip")
+  for _ in 0..3 { tab.click("Hint") }
+  expect tab.texts(css(".tray span")).sorted().join(" ") == "0 0 5 5 5 6"
+  expect forecast(tab) == "Beat Mint Yes 15–12 Lose to Toffee Yes 13–16 Strength 33"
+  expect text_of(tab, ".coach") == "This plan works. Now pour it!"
+  expect text_of(tab, ".strength") == "strength 32" and text_of(tab, ".scorecard dd") == "0 3 – 32"
+
+  pour(tab, [0, 0, 5, 5, 5])
+  expect text_of(tab, ".brief h2") == "Stronger: from 32 to 33!"
+}
+
+test "a plan that's no stronger says so, and one that breaks a link has no strength" {
+  tab = resume_game(12)
+  choose_to_pour_again(tab, "Mint")
+  pour(tab, [1, 2, 3, 4, 5])
+  expect text_of(tab, ".coach") == "That was 1 pip away from a die that works."
+  tab.click("Plan it first")
+  expect forecast(tab) == "Beat Cobalt Yes 17–14 Lose to Jade Yes 15–16 Strength 30"
+  expect text_of(tab, ".coach") == "This plan keeps the circle, but makes it no stronger."
+  move_pip(tab, 1, 5)
+  expect forecast(tab) == "Beat Cobalt Yes 18–14 Lose to Jade No 17–16 Strength no circle"
+
+  // The plan is for Mint alone.
+  tab.click("Keep the old Mint")
+  choose_to_pour_again(tab, "Rose")
+  expect forecast(tab) == ""
+}
+
 test "on a phone the forecast and the faces are in sight together, and no button moves for them" {
   set_time_limit(120s)
-  tab = resume_game(9)
+  dice = each(9, 12)
+  tab = resume_game(dice)
+  if dice == 12 { choose_to_pour_again(tab, "Jade") }
   for (width, height) in [(390, 664), (340, 640), (1366, 660)] {
     tab.resize(width, height)
     buttons = tab.bounding_boxes(css("#pour, .aids button"))

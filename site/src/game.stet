@@ -127,13 +127,13 @@ pub fn keep_old_die() {
 }
 
 // After a miss, a new plan begins as the die that missed.
-pub fn begin_plan() {
-  sketch.begin(@poured else ordinary)
+pub fn begin_plan(challenge: Challenge) {
+  sketch.begin(@poured else challenge.repour?.old_piece().die.sorted() else ordinary)
   refill_funnel()
 }
 
 pub fn take_hint(challenge: Challenge) {
-  begin_plan()
+  begin_plan(challenge)
   sketch.follow_hint(challenge)
   saves.count(hints: 1)
 }

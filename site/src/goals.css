@@ -6,7 +6,14 @@
 }
 
 .goal { display: grid; grid-template: auto 1fr / minmax(0, 1fr); align-items: center }
-.goal header { display: flex; align-items: center; justify-content: space-between; height: 1.6rem }
+
+.goal header {
+  display: flex;
+  align-items: center;
+  justify-content: space-between;
+  min-height: 1.6rem;
+}
+
 .stamp { display: flex; align-items: center; gap: 0.15rem; color: var(--bad); font-weight: 700 }
 .stamp.met { color: var(--good) }
 

@@ -57,7 +57,7 @@ test "a die that works takes the old one's color and seat, and is saved at once"
   set_time_limit(120s)
   tab = open_finale(has_places: each(true, false))
   choose_to_pour_again(tab, "Mint")
-  expect text_of(tab, ".brief h2") == "Pour a new Mint that beats Cobalt and loses to Jade"
+  expect text_of(tab, ".brief h2") == "Pour a die that beats Cobalt and loses to Jade"
   expect text_of(tab, ".brief p").starts_with("Old Mint: 2 2 2 5 5 5. Strength to pass: 32.")
   pour(tab, [3, 3, 3, 3, 3])
   expect text_of(tab, ".brief h2") == "Stronger: from 32 to 44!"
