@@ -9,9 +9,18 @@ import ./ring { Ring }
 import ./scorecard { Scorecard }
 
 pub view Finale(circle: Circle) {
-  var chosen: Link? = none
+  var chosen: Color? = game.came_back_from
   live offers = circle.offers()
-  live first_link = Link { winner: circle.pieces[circle.pieces.size - 1], loser: circle.pieces[0] }
+  live seat = circle.pieces.find_where(piece => piece.color == @chosen) else 0
+  live link = Link {
+    winner: circle.pieces[(@seat - 1).floor_mod(circle.pieces.size)],
+    loser: circle.pieces[@seat],
+  }
+
+  // The keyboard goes on from the die that it left the circle by.
+  task return_to_seat {
+    if game.came_back_from is some(color) { Window.focus("seat-{color.name}") }
+  }
 
   <main class="finale">
     <div class="brief" role="status">
@@ -29,12 +38,12 @@ pub view Finale(circle: Circle) {
     <Ring
       pieces={circle.pieces}
       marked={@offers}
-      current={@chosen?.loser.color}
-      on.choose={@chosen = value}
+      current={@chosen}
+      on.choose={@chosen = value.loser.color}
     />
     <section class="panel">
-      <Offer offers={@offers} chosen={@chosen?.loser.color}/>
-      <Duel link={@chosen else @first_link}/>
+      <Offer offers={@offers} chosen={@chosen}/>
+      <Duel link={@link}/>
       <Scorecard/>
       <button on.click={new_game.ask()}>"Play again with new rivals"</button>
     </section>
@@ -45,11 +54,18 @@ view Offer(offers: [Color], chosen: Color?) {
   <div class="offer" role="status">
     match chosen {
       none => <p>"Choose any die in the circle."</p>
-      some(color) if offers.has(color) => <button class="primary" on.click={game.pour_again(color)}>
+      some(color) if offers.has(color) => <button class="primary" on.click={pour_again(color)}>
         "Pour {color.title} again"
       </button>
       some(color) if color is :ruby | :sky => <p>"{color.title} stays as it was dealt."</p>
       some(_) => <p>"No die would be stronger here."</p>
     }
   </div>
+}
+
+// On a phone, the player may have scrolled down to the offer.
+fn pour_again(color: Color) {
+  game.pour_again(color)
+  Window.scroll("html", 0, 0)
+  Window.focus("pour")
 }

@@ -17,6 +17,9 @@ pub type Phase = ready | pouring | setting | judged
 pub var phase = Phase.ready
 pub var stream = Stream(0.0)
 
+// The die that was being poured again, if that's how the player came back to the whole circle.
+pub var came_back_from: Color? = none
+
 pub live standing = in_play.now.standing
 pub live closed_circle = in_play.now.closed_circle
 pub live pieces: List<Piece> = in_play.now.pieces()
@@ -56,7 +59,7 @@ pub fn press() {
     :ready => start_pour(challenge)
     :pouring => turn_die()
     :setting => return
-    :judged => move_on()
+    :judged => move_on(challenge)
   }
 }
 
@@ -110,10 +113,11 @@ fn finish_die() {
   }
 }
 
-fn move_on() {
+fn move_on(challenge: Challenge) {
   if @closed_circle is none { return refill_funnel() }
   in_play.move_on()
   clear_bench()
+  @came_back_from = challenge.repour?.old_piece().color
 }
 
 pub fn pour_again(color: Color) {
@@ -121,9 +125,10 @@ pub fn pour_again(color: Color) {
   clear_bench()
 }
 
-pub fn keep_old_die() {
+pub fn keep_old_die(color: Color) {
   in_play.keep_old_die()
   clear_bench()
+  @came_back_from = color
 }
 
 // After a miss, a new plan begins as the die that missed.
@@ -158,6 +163,7 @@ task follow_other_tabs {
 }
 
 fn clear_bench() {
+  @came_back_from = none
   sketch.clear()
   refill_funnel()
 }

@@ -34,6 +34,12 @@ pub view Help(on.close) {
       <b>"Spend wisely. "</b>
       "A roll wins just as well by one pip as by ten. So win narrowly, and lose by a mile."
     </p>
+    <p>
+      <b>"Pour again. "</b>
+      "A link that’s won 20–12 has a margin of 8, and a circle’s strength is the sum of its margins. "
+      "Once you have all {full_circle}, choose a marked die to pour it again. The new one has to keep "
+      "both links, be new to the circle, and make it stronger. Until one does, the old die stays."
+    </p>
     <button
       class="primary"
       on.click={

@@ -1,5 +1,5 @@
 // Pouring a die again, as the player sees it. repour.tests has the rule.
-import test_tabs { BrowserTab, css, wait }
+import test_tabs { BrowserTab, css, open_blank_tab, wait }
 import ./player {
   choose, choose_to_pour_again, finished_save, let_pips_land, open_game, pips_left, pour,
   strongest_ever, text_of,
@@ -161,4 +161,51 @@ test "the pace is the twelfth die's" {
   tab.press("space")
   wait(4900ms)
   expect pips_left(tab) == 5
+}
+
+test "the keyboard goes to the pour, and comes back to the die that it chose" {
+  set_time_limit(120s)
+  tab = open_finale()
+  key = each("space", "enter")
+  tab.press_in(css("#seat-mint"), key)
+  tab.press_in("Pour Mint again", key)
+  expect tab.is_focused("Pour")
+  tab.press_in("Keep the old Mint", key)
+  expect tab.is_focused(css("#seat-mint"))
+
+  tab.press_in("Pour Mint again", key)
+  pour(tab, [3, 3, 3, 3, 3])
+  tab.press(key)
+  expect tab.is_focused(css("#seat-mint")) and text_of(tab, "[aria-current=true] b") == "Mint"
+  expect text_of(tab, ".duel h3") == "Take Mint, and Jade beats it"
+}
+
+test "a finger can choose a die, and finds the whole bench in sight" {
+  set_time_limit(120s)
+  tab = open_blank_tab()
+  tab.add_touch_screen()
+  tab.resize(390, 664)
+  tab.visit("/")
+  tab.store(:local, "progress", finished_save(true))
+  tab.tap(css("#seat-cobalt"))
+  offer = tab.bounding_box("Pour Cobalt again")
+  expect offer.y + offer.height <= 664.0 and not tab.overflows_horizontally(css("html"))
+
+  tab.scroll_by(css("html"), 0.0, 400.0)
+  tab.tap("Pour Cobalt again")
+  tab.tap("Hint")
+  boxes = tab.bounding_boxes(css(".brief, .bench"))
+  expect boxes.size == 2 and boxes.all(box => 0.0 <= box.y and box.y + box.height <= 664.0)
+  expect not tab.overflows_horizontally(css(".aids"))
+
+  tab.tap("Pour")
+  tab.tap("Stop pouring")
+  tab.tap("Keep the old Cobalt")
+  expect is_at_finale(tab) and text_of(tab, ".scorecard dd") == "1 1 12 32"
+}
+
+test "How to play explains it" {
+  tab = open_game()
+  tab.click("How to play")
+  expect tab.has_text(css("dialog"), "choose a marked die to pour it again")
 }

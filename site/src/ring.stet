@@ -96,6 +96,7 @@ view Seat(
   live remark = if is_marked { ", can be poured again" } else { "" }
 
   <button
+    id="seat-{piece.color.name}"
     class="seat color-{piece.color.name}"
     style.--angle="{angle}deg"
     aria-label="{piece.name()}: {@die.spelled()}{@remark}"
