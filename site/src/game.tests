@@ -1,5 +1,5 @@
 import test_tabs { BrowserTab, css }
-import ./player { dice_on, pour, resume_game, saved_game, text_of }
+import ./player { choose_to_pour_again, dice_on, pour, resume_game, saved_game, text_of }
 
 with test_tabs
 
@@ -64,6 +64,23 @@ test "no key or control takes a die away at the end of a game" {
 
   again = "Play again with new rivals"
   expect_no_die_goes(tab, at_rest + [again], () => expect_to_see(tab, again))
+}
+
+test "no key or control changes a die while one is being poured again" {
+  set_time_limit(120s)
+  tab = resume_game(12)
+  choose_to_pour_again(tab, "Mint")
+  expect_no_die_goes(
+    tab,
+    at_rest + ["Plan it first", "Hint", "Drop the plan"],
+    () => empty_the_bench(tab),
+  )
+  expect_no_die_goes(tab, ["Stop pouring", "Turn the die"], () => start_a_pour(tab))
+  expect_no_die_goes(tab, at_rest + ["Hint"], () => pour_a_miss(tab))
+
+  empty_the_bench(tab)
+  pour(tab, [3, 3, 3, 3, 3])
+  expect_no_die_goes(tab, at_rest, () => expect_to_see(tab, "See the whole circle"))
 }
 
 fn expect_to_see(tab: BrowserTab, text: Str) { expect tab.is_visible(text) }
