@@ -112,7 +112,13 @@ view CircleSoFar(challenge: Challenge) {
       current={challenge.repour?.old_piece().color}
       is_locked={game.is_pouring}
       on.choose={@chosen = value}
-      missing={if game.closed_circle is none and challenge.repour is none { challenge.new_color() } else { none }}
+      missing={
+        if game.closed_circle is none and challenge.repour is none {
+          challenge.new_color()
+        } else {
+          none
+        }
+      }
     />
     <p class="tip">"Choose a die to roll it against the one that beats it."</p>
     <Scorecard/>

@@ -74,7 +74,10 @@ pub view Aids(challenge: Challenge) {
       <Icon name={icons.lightbulb}/>"Hint"
     </button>
     if challenge.repour is not none {
-      <button disabled={not game.is_between_pours} on.click={game.keep_old_die(challenge.new_color())}>
+      <button
+        disabled={not game.is_between_pours}
+        on.click={game.keep_old_die(challenge.new_color())}
+      >
         "Keep the old {challenge.new_color().title}"
       </button>
     }

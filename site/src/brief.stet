@@ -20,7 +20,9 @@ pub view Brief(challenge: Challenge) {
         chances = "{challenge.answers.size} of the {catalog.dice.size} possible dice"
         if challenge.repour is some(repour) {
           <span>
-            "Old " <Name color={challenge.new_color()}/> ": " <b>{repour.old_piece().die.sorted().spelled()}</b>
+            "Old "
+            <Name color={challenge.new_color()}/> ": "
+            <b>{repour.old_piece().die.sorted().spelled()}</b>
             ". Strength to pass: " <b>{repour.strength_to_pass()}</b> "."
           </span>
           " "

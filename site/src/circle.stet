@@ -76,7 +76,11 @@ fn closes(chain: [Piece], die: Die) -> Bool {
 spec fn meets(chain: [Piece], repour: Repour?, die: Die) -> Bool {
   require chain.size > 0
 
-  if repour is some(again) { again.accepts(die) } else { closes(chain, die) }
+  if repour is some(again) {
+    would_work(again.circle.pieces, again.seat, die)
+  } else {
+    closes(chain, die)
+  }
 }
 
 // A search of the catalog misses no answer.
@@ -126,14 +130,18 @@ pub fn Challenge.again(circle: Circle, color: Color) -> Challenge? {
   }
 
   repour = try Repour.of(circle, color)
-  answers = catalog.dice.filter(die => repour.accepts(die))
+  answers = repour.answers()
   if answers.is_empty() { return none }
+  prove circle.pieces[repour.seat].color == color
+    and would_work(circle.pieces, repour.seat, answers[0])
   Challenge { chain: circle.pieces, repour, answers }
 }
 
 // The dice that can be poured again.
 pub fn Circle.offers(self) -> List<Color> {
-  claim every color: Color { result.has(color) == (Challenge.again(self, color) is not none) }
+  claim every color: Color {
+    result.has(color) == (Challenge.again(self, color) is not none)
+  }
 
   Color.all.filter(color => Challenge.again(self, color) is not none)
 }

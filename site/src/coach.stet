@@ -39,7 +39,11 @@ fn about_plan(challenge: Challenge, plan: Die) -> Text {
 
   move = sketch.hinted else {
     keeps_circle = challenge.repour?.strength_with(plan) is not none
-    return if keeps_circle { "This plan keeps the circle, but makes it no stronger." } else { how_to_move }
+    return if keeps_circle {
+      "This plan keeps the circle, but makes it no stronger."
+    } else {
+      how_to_move
+    }
   }
 
   "A pip moved from face {move.from + 1} to face {move.to + 1}. That leaves {distance(challenge, plan)} to move."

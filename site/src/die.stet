@@ -69,6 +69,7 @@ pub fn Die.beats(self, rival: Die) -> Bool {
 // By how many pairings this die is ahead, so 20–12 is 8.
 pub fn Die.margin_over(self, rival: Die) -> Int {
   claim result == higher_rolls(self, rival) - higher_rolls(rival, self)
+  claim -36 <= result <= 36
 
   proof losses_are_the_rivals_wins(self, rival)
   score = tally(@faces, rival)
@@ -114,6 +115,8 @@ pub proof fn twins_fare_alike(die: Die, twin: Die, rival: Die) {
   require is_permutation(die.faces, twin.faces)
   claim die.beats(rival) == twin.beats(rival)
   claim rival.beats(die) == rival.beats(twin)
+  claim die.margin_over(rival) == twin.margin_over(rival)
+  claim rival.margin_over(die) == rival.margin_over(twin)
 
   prove higher_rolls(die, rival) == higher_rolls(twin, rival)
   prove higher_rolls(rival, die) == higher_rolls(rival, twin)

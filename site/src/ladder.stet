@@ -109,6 +109,7 @@ pub fn standing_after(circle: Circle) -> Standing {
   }
 
   claim if result is :finished(last) { last == circle and openings.is_empty() }
+  claim if circle.pieces.size == 12 { result is :finished(_) }
 
   match circle.openings().min_by(distance_from_target) {
     some(challenge) => :playing(challenge)

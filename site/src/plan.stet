@@ -2,6 +2,7 @@
 import ./circle { Challenge }
 import ./die { Die, Face, Pips, face_count, is_rising, pip_total, twins_fare_alike }
 import ./pour { Pour }
+import ./repour { twins_work_alike }
 
 part plan_lemmas
 

@@ -92,6 +92,8 @@ pub fn Progress.begin_game(edit self, rivals: [Die], given_up: Circle?) -> Bool 
 pub fn Progress.strongest_ever(self) -> Int {
   claim result == max(@strongest_circle, record_set_by(@circle()))
 
+  proof if @circle() is some(circle) { pigeonhole(circle.pieces, piece => piece.die, @history) }
+
   // The scorecard asks as each pour starts, so a circle that's too short to count isn't rebuilt.
   max(@strongest_circle, if @history.size < full_circle { 0 } else { record_set_by(@circle()) })
 }
@@ -126,6 +128,10 @@ pub fn Progress.pieces(self) -> List<Piece> {
 
 // If a save is damaged, this is the last circle that was sound.
 pub fn Progress.circle(self) -> Circle? {
+  claim if result is some(circle) {
+    every piece in circle.pieces { @history.has(piece.die) }
+  }
+
   order = if @order.is_empty() { old_saves.order_of(@history) } else { @order }
   pieces = seated(@history, order)
   for size in reverse 3..=min(pieces.size, full_circle) {
@@ -136,15 +142,25 @@ pub fn Progress.circle(self) -> Circle? {
 }
 
 fn seated(history: [Die], order: [Color]) -> List<Piece> {
+  claim every piece in result { history.has(piece.die) }
+
   order.filter_map(color => Piece { color, die: try history.get(Int(color)) })
 }
 
 // The circle as it was when it had `size` dice. It's closed afresh by the rules, so nothing that's
 // been saved, even by hand, can put a false circle on the table.
 fn circle_of_oldest(pieces: [Piece], size: Int) -> Circle? {
+  claim if result is some(circle) {
+    every piece in circle.pieces {
+      any given in pieces { given.die == piece.die }
+    }
+  }
+
   oldest = pieces.filter(piece => Int(piece.color) < size)
   last = try oldest.find_where(piece => Int(piece.color) == size - 1)
   challenge = try Challenge.of(oldest[last + 1..] + oldest[..last])
+  prove pieces.has(oldest[last])
+    and every piece in challenge.chain { oldest.has(piece) and pieces.has(piece) }
   challenge.close_with(oldest[last].die)
 }
 

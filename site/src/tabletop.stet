@@ -18,6 +18,7 @@ pub type Tabletop {
   // The latest loss to another tab, for as long as the player is being told of it.
   pub readonly loss: Loss? = none,
 }
+  claim @closed_circle is none or @standing is :playing(_)
   // Any other method, even one that's added later, leaves the same dice in the same order.
   claim every method except [judge, follow, begin_anew] { is_same_circle(@pieces(), old @pieces()) }
   // Nor does any other method report a loss, or drop the report of one.
@@ -58,8 +59,9 @@ pub fn Tabletop.repour(self) -> Repour? {
 }
 
 pub fn Tabletop.pour_again(edit self, color: Color) {
-  claim if old @standing is :finished(circle) and Challenge.again(circle, color) is some(challenge) {
-    @standing == :playing(challenge) and @closed_circle == old @closed_circle
+  claim if old @standing is :finished(circle)
+      and Challenge.again(circle, color) is some(challenge) {
+    @standing == :playing(challenge) and @closed_circle is none
   } else {
     identical(self, old self)
   }
@@ -69,7 +71,11 @@ pub fn Tabletop.pour_again(edit self, color: Color) {
 }
 
 pub fn Tabletop.keep_old_die(edit self) {
-  claim if old @repour() is some(repour) { @standing == :finished(repour.circle) } else { identical(self, old self) }
+  claim if old @repour() is some(repour) {
+    @standing == :finished(repour.circle)
+  } else {
+    identical(self, old self)
+  }
 
   if @repour() is some(repour) { @standing = :finished(repour.circle) }
 }
@@ -117,7 +123,7 @@ pub fn Tabletop.move_on(edit self) {
 // Takes up what another tab has saved, unless that's behind this one. Returns whether it did.
 pub fn Tabletop.follow(edit self, saved: Progress) -> Bool {
   claim if result {
-    saved.standing() == @standing and @closed_circle is none
+    saved.standing() == @standing and @closed_circle is none and @repour() is none
   } else {
     identical(self, old self)
   }
