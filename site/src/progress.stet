@@ -55,7 +55,7 @@ pub fn Progress.keep(edit self, circle: Circle) {
   claim @strongest_ever() == max(old @strongest_ever(), record_set_by(circle))
 
   @longest_circle = max(@longest_circle, circle.pieces.size)
-  @strongest_circle = max(@strongest_circle, record_set_by(circle))
+  @strongest_circle = max(@strongest_ever(), record_set_by(circle))
   pieces = @pieces()
   if not (is_same_game(pieces, circle.pieces) and is_ahead_of(circle.pieces, pieces)) { return }
 

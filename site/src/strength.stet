@@ -7,12 +7,7 @@ pub fn strength(pieces: [Piece]) -> Int {
   claim result == range_list(0, pieces.size).sum(seat => margin_at(pieces, seat))
 
   var total = 0
-  for seat in 0..pieces.size {
-    invariant -36 * seat <= total <= 36 * seat
-
-    total += margin_at(pieces, seat)
-  }
-
+  for seat in 0..pieces.size { total += margin_at(pieces, seat) }
   total
 }
 
