@@ -15,13 +15,21 @@ pub fn Standing.pieces(self) -> [Piece] {
   }
 }
 
-// A game is known by its first two dice, since a new game never repeats them.
+// A game is known by the two dice that it was dealt, since a new game never repeats them. They may
+// have been poured again since.
 pub fn is_same_game(earlier: [Piece], later: [Piece]) -> Bool {
   claim result == every piece in earlier {
-    if piece.color is :ruby | :sky { later.has(piece) }
+    if piece.color is :ruby | :sky {
+      any other in later {
+        other.color == piece.color and other.dealt_die() == piece.dealt_die()
+      }
+    }
   }
 
-  earlier.all(piece => Int(piece.color) >= 2 or later.has(piece))
+  earlier.all(
+    piece => Int(piece.color) >= 2
+      or later.any(other => other.color == piece.color and other.dealt_die() == piece.dealt_die())
+  )
 }
 
 // Of two circles of one game, the longer is ahead, or the stronger if both are finished.
@@ -61,7 +69,8 @@ table answers_wanted(circle_size: Int) -> Int {
 // The rivals for a later game. Neither has a face of more than nine pips, so they're easy to read.
 pub fn random_rivals(seed: Int, last_game: [Piece]) -> List<Die> {
   var rng = random.new(seed)
-  unused = catalog.dice.filter(die => last_game.all(piece => piece.die != die))
+  unused =
+    catalog.dice.filter(die => last_game.all(piece => piece.die != die and piece.dealt_as != die))
   tame = unused.filter(die => die.faces.all(pips => pips <= 9))
   loop {
     rivals = rng.sample(tame, 2)

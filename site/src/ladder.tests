@@ -71,3 +71,15 @@ test "a new game has new rivals, even from the same seed" (seed: u16) {
   expect not is_same_game(last_game.pieces(), first_standing(rivals).pieces())
   expect model.answers(rivals).size >= 40
 }
+
+// The poured dice are too wild to be drawn, so the seed picks from the same dice as before.
+test "a new game isn't dealt the last one's rivals, though they were poured again" (seed: u16) {
+  dealt = random_rivals(seed, [])
+  last_game = [
+    Piece { color: :ruby, die: Die { faces: [2, 2, 2, 2, 2, 11] }, dealt_as: dealt[0] },
+    Piece { color: :sky, die: Die { faces: [1, 1, 1, 1, 1, 16] }, dealt_as: dealt[1] },
+  ]
+
+  expect is_same_game(last_game, first_standing(dealt).pieces())
+  expect not random_rivals(seed, last_game).any(rival => dealt.has(rival))
+}

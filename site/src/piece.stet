@@ -19,6 +19,16 @@ pub table Color | title: Str {
 
 Color is Json
 
-pub data Piece { key color: Color, die: Die }
+pub data Piece {
+  key color: Color,
+  die: Die,
+  // Once Ruby or Sky has been poured again, this is the die that it was dealt as.
+  dealt_as: Die? = none,
+} where dealt_as is none or color is :ruby | :sky
 
 pub fn Piece.name(self) -> Str { @color.title }
+
+// The die that the game began with in this color. Only Ruby and Sky have one.
+pub fn Piece.dealt_die(self) -> Die? {
+  if @color is :ruby | :sky { @dealt_as else @die } else { none }
+}

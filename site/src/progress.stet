@@ -13,6 +13,9 @@ pub data Progress {
   history: List<Die> = [],
   // Their order around the circle. It's empty until one closes, and in an old save.
   order: List<Color> = [],
+  // If Ruby or Sky has been poured again, the history has the new die, and the dealt one is here.
+  dealt_ruby: Die? = none,
+  dealt_sky: Die? = none,
   pours: Size = 0,
   hints: Size = 0,
   longest_circle: Size = 0,
@@ -41,7 +44,11 @@ pub fn Progress.keep(edit self, circle: Circle) {
   claim if is_ahead {
     @circle() == circle
   } else {
-    @history == old @history and @order == old @order
+    self == Progress {
+      ..old self,
+      longest_circle: @longest_circle,
+      strongest_circle: @strongest_circle,
+    }
   }
 
   // A saved circle never shrinks or turns into another game's, and a finished one never weakens.
@@ -61,9 +68,9 @@ pub fn Progress.keep(edit self, circle: Circle) {
 
   @history = history_of(circle)
   @order = circle.pieces.map(piece => piece.color)
-  prove seated(@history, @order) == circle.pieces by {
-    seats_each_piece(@history, @order, circle.pieces)
-  }
+  @dealt_ruby = circle.pieces.first_where(piece => piece.color == :ruby)?.dealt_as
+  @dealt_sky = circle.pieces.first_where(piece => piece.color == :sky)?.dealt_as
+  prove @seated(@order) == circle.pieces by { seats_each_piece(self, @order, circle.pieces) }
 
   proof closes_again(circle)
 }
@@ -75,12 +82,17 @@ pub fn Progress.begin_game(edit self, rivals: [Die], given_up: Circle?) -> Bool 
   claim if old @circle() is some(was) and given_up != was { identical(self, old self) }
 
   claim result == (old @circle() is none or old @circle() == given_up)
-  claim if result { @history == rivals and @order.is_empty() }
+  claim if result {
+    @history == rivals and @order.is_empty() and @dealt_ruby is none and @dealt_sky is none
+  }
+
   claim @strongest_ever() >= old @strongest_ever()
 
   if @circle() is some(saved) and given_up != saved { return false }
   self = Progress {
     history: rivals,
+    dealt_ruby: none,
+    dealt_sky: none,
     longest_circle: @longest_circle,
     strongest_circle: @strongest_ever(),
   }
@@ -119,11 +131,17 @@ pub fn Progress.standing(self) -> Standing? {
   claim if @circle() is some(circle) { result == standing_after(circle) }
 
   if @circle() is some(circle) { return standing_after(circle) }
-  Standing.playing(try challenge_between(@history))
+  Standing.playing(try @first_challenge())
 }
 
 pub fn Progress.pieces(self) -> List<Piece> {
-  @circle()?.pieces else challenge_between(@history)?.chain else []
+  @circle()?.pieces else @first_challenge()?.chain else []
+}
+
+// A save that's too damaged to make a circle is still of the game that was dealt.
+fn Progress.first_challenge(self) -> Challenge? {
+  [ruby, sky, ..] = @history else return none
+  challenge_between([@dealt_ruby else ruby, @dealt_sky else sky])
 }
 
 // If a save is damaged, this is the last circle that was sound.
@@ -133,7 +151,7 @@ pub fn Progress.circle(self) -> Circle? {
   }
 
   order = if @order.is_empty() { old_saves.order_of(@history) } else { @order }
-  pieces = seated(@history, order)
+  pieces = @seated(order)
   for size in reverse 3..=min(pieces.size, full_circle) {
     if circle_of_oldest(pieces, size) is some(circle) { return circle }
   }
@@ -141,10 +159,19 @@ pub fn Progress.circle(self) -> Circle? {
   none
 }
 
-fn seated(history: [Die], order: [Color]) -> List<Piece> {
-  claim every piece in result { history.has(piece.die) }
+fn Progress.seated(self, order: [Color]) -> List<Piece> {
+  claim every piece in result { @history.has(piece.die) }
 
-  order.filter_map(color => Piece { color, die: try history.get(Int(color)) })
+  order.filter_map(color => @piece(color))
+}
+
+fn Progress.piece(self, color: Color) -> Piece? {
+  die = try @history.get(Int(color))
+  match color {
+    :ruby => Piece { color, die, dealt_as: @dealt_ruby }
+    :sky => Piece { color, die, dealt_as: @dealt_sky }
+    else => Piece { color, die }
+  }
 }
 
 // The circle as it was when it had `size` dice. It's closed afresh by the rules, so nothing that's
@@ -164,13 +191,13 @@ fn circle_of_oldest(pieces: [Piece], size: Int) -> Circle? {
   challenge.close_with(oldest[last].die)
 }
 
-proof fn seats_each_piece(history: [Die], order: [Color], pieces: [Piece]) {
+proof fn seats_each_piece(saved: Progress, order: [Color], pieces: [Piece]) {
   require order == pieces.map(piece => piece.color)
-  require every piece in pieces { history.get(Int(piece.color)) == piece.die }
-  claim seated(history, order) == pieces
+  require every piece in pieces { saved.piece(piece.color) == piece }
+  claim saved.seated(order) == pieces
 
   if pieces.size > 0 {
-    seats_each_piece(history, order[..order.size - 1], pieces[..pieces.size - 1])
+    seats_each_piece(saved, order[..order.size - 1], pieces[..pieces.size - 1])
   }
 }
 

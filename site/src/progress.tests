@@ -1,3 +1,4 @@
+import json
 import ./ladder { first_rivals, first_standing, random_rivals }
 import ./player { finished_circle, poured_again, whole_game }
 
@@ -70,4 +71,35 @@ test "a shorter circle isn't replaced by one that's as long and stronger" {
   expect strength(circle.pieces) > strength(was.pieces)
   saved.keep(circle)
   expect saved.circle() == was
+}
+
+// The first game's circle, with another Ruby and Sky.
+fn with_poured_rivals() -> Progress {
+  var saved = Progress {}
+  saved.keep(finished_circle())
+  saved.history[0] = Die { faces: [1, 2, 2, 2, 7, 7] }
+  saved.history[1] = Die { faces: [0, 1, 2, 6, 6, 6] }
+  Progress { ..saved, dealt_ruby: first_rivals[0], dealt_sky: first_rivals[1] }
+}
+
+test "a circle with another Ruby and Sky is saved as the game that was dealt, and no other" {
+  circle = with_poured_rivals().circle() else panic("it's sound")
+  expect circle.pieces.size == 12 and strength(circle.pieces) == 38
+
+  var saved = Progress { history: whole_game[..each(0, 2, 7, 12)].map(faces => Die { faces }) }
+  saved.keep(circle)
+  saved.keep(finished_circle())
+  expect json.decode<Progress>(json.encode(saved)).circle() == circle
+
+  // This game was dealt the very dice that the other one poured.
+  rivals = with_poured_rivals().history[..2]
+  expect saved.begin_game(rivals, circle) and saved.standing() == first_standing(rivals)
+  saved.keep(circle)
+  expect saved.standing() == first_standing(rivals)
+}
+
+test "a damaged save with another Ruby and Sky is still of the game that was dealt" {
+  var saved = with_poured_rivals()
+  saved.history[each(0..12)] = hopeless
+  expect 2 <= saved.pieces().size < 12 and is_same_game(finished_circle().pieces, saved.pieces())
 }
