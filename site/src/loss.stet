@@ -4,13 +4,14 @@ import ./piece { Piece }
 
 pub data Loss { oldest: Piece, is_another_game: Bool }
 
-// Ruby and Sky weren't poured, so they don't count.
+// Ruby and Sky don't count until they've been poured again.
 pub spec fn is_gone(piece: Piece, before: [Piece], after: [Piece]) -> Bool {
   stays = any other in after {
     other.color == piece.color and is_permutation(other.die.faces, piece.die.faces)
   }
 
-  piece.color is not :ruby | :sky and not (stays and is_same_game(before, after))
+  is_as_dealt = piece.color is :ruby | :sky and piece.dealt_as is none
+  not is_as_dealt and not (stays and is_same_game(before, after))
 }
 
 pub fn loss_between(before: [Piece], after: [Piece]) -> Loss? {
@@ -25,9 +26,8 @@ pub fn loss_between(before: [Piece], after: [Piece]) -> Loss? {
   }
 
   is_another_game = not is_same_game(before, after)
-  gone = before.filter(
-    piece => Int(piece.color) >= 2 and (is_another_game or not has_twin(after, piece))
-  )
+  gone =
+    before.filter(piece => piece.was_poured() and (is_another_game or not has_twin(after, piece)))
   Loss { oldest: try gone.min_by(piece => Int(piece.color)), is_another_game }
 }
 

@@ -32,3 +32,5 @@ pub fn Piece.name(self) -> Str { @color.title }
 pub fn Piece.dealt_die(self) -> Die? {
   if @color is :ruby | :sky { @dealt_as else @die } else { none }
 }
+
+pub fn Piece.was_poured(self) -> Bool { @color is not :ruby | :sky or @dealt_as is not none }
