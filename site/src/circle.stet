@@ -118,7 +118,6 @@ pub fn Challenge.of(chain: [Piece]) -> Challenge? {
 pub fn Challenge.again(circle: Circle, color: Color) -> Challenge? {
   claim (result is not none)
     == (circle.pieces.size == 12
-      and color is not :ruby | :sky
       and any seat, piece in circle.pieces {
         piece.color == color and any die: Die { would_work(circle.pieces, seat, die) }
       })
@@ -163,7 +162,6 @@ pub fn Challenge.twin_of(self, die: Die) -> Piece? {
 // Returns none if this die doesn't meet the challenge.
 pub fn Challenge.close_with(self, die: Die) -> Circle? {
   spec is_new = every piece in @chain { not is_permutation(piece.die.faces, die.faces) }
-  spec newcomer = Piece { color: @new_color(), die }
   claim if @repour is some(repour) {
     (result is not none) == would_work(@chain, repour.seat, die)
   } else {
@@ -172,10 +170,10 @@ pub fn Challenge.close_with(self, die: Die) -> Circle? {
 
   claim if result is some(circle) {
     if @repour is some(repour) {
-      circle.pieces == @chain.with_item_at(repour.seat, newcomer)
+      circle.pieces == @chain.with_item_at(repour.seat, @chain[repour.seat].poured_again(die))
         and strength(circle.pieces) > strength(@chain)
     } else {
-      circle.pieces == @chain + [newcomer]
+      circle.pieces == @chain + [Piece { color: @new_color(), die }]
     }
   }
 

@@ -57,7 +57,6 @@ view Offer(offers: [Color], chosen: Color?) {
       some(color) if offers.has(color) => <button class="primary" on.click={pour_again(color)}>
         "Pour {color.title} again"
       </button>
-      some(color) if color is :ruby | :sky => <p>"{color.title} stays as it was dealt."</p>
       some(_) => <p>"No die would be stronger here."</p>
     }
   </div>

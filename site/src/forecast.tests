@@ -56,6 +56,18 @@ test "a plan for a die that's poured again begins as the old die, and shows its 
   expect text_of(tab, ".brief h2") == "Stronger: from 32 to 33!"
 }
 
+test "a plan for Sky begins as the dealt die, and hints lead to one that works" {
+  tab = resume_game(12)
+  choose_to_pour_again(tab, "Sky")
+  tab.click("Plan it first")
+  expect text_of(tab, ".tray span") == "1 1 4 5 5 5"
+  expect text_of(tab, ".coach").starts_with("That’s the old Sky. To move a pip")
+  for _ in 0..3 { tab.click("Hint") }
+  expect tab.texts(css(".tray span")).sorted().join(" ") == "0 1 2 6 6 6"
+  expect forecast(tab) == "Beat Rose Yes 18–16 Lose to Cobalt Yes 15–17 Strength 34"
+  expect text_of(tab, ".coach") == "This plan works. Now pour it!"
+}
+
 test "a plan that's no stronger says so, and one that breaks a link has no strength" {
   tab = resume_game(12)
   choose_to_pour_again(tab, "Mint")

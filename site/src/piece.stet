@@ -34,3 +34,10 @@ pub fn Piece.dealt_die(self) -> Die? {
 }
 
 pub fn Piece.was_poured(self) -> Bool { @color is not :ruby | :sky or @dealt_as is not none }
+
+pub fn Piece.poured_again(self, die: Die) -> Piece {
+  claim result.color == @color and result.die == die and result.was_poured()
+  claim result.dealt_die() == @dealt_die()
+
+  Piece { color: @color, die, dealt_as: @dealt_die() }
+}

@@ -30,26 +30,19 @@ test "each die of a saved circle is offered, with its count, or says why it isn'
   tab = open_finale(has_places: each(true, false))
   tab.reload()
   expect ring(tab) == twelve and text_of(tab, ".strength") == "strength 32"
-  expect marked(tab) == "Lilac Toffee Jade Mint Cobalt Rose Lime"
+  expect marked(tab) == "Lilac Ruby Toffee Jade Mint Cobalt Sky Rose Lime"
   expect tab.is_visible("Mint: 2 2 2 5 5 5, can be poured again")
     and not tab.is_visible(no_single_pour)
   for (name, count) in [
     ("Lilac", 7), ("Toffee", 20), ("Jade", 1), ("Mint", 33), ("Cobalt", 4), ("Rose", 12),
-    ("Lime", 11),
+    ("Lime", 11), ("Ruby", 6), ("Sky", 2),
   ] {
-    choose_to_pour_again(tab, name)
-    expect text_of(tab, ".brief p").ends_with(". {count} of the 331 possible dice would work.")
-    tab.click("Keep the old {name}")
+    expect_dice_that_would_work(tab, name, count)
   }
 
   for name in ["Pearl", "Ember", "Honey"] {
     choose(tab, name)
     expect text_of(tab, ".offer") == "No die would be stronger here."
-  }
-
-  for name in ["Ruby", "Sky"] {
-    choose(tab, name)
-    expect text_of(tab, ".offer") == "{name} stays as it was dealt."
   }
 }
 
@@ -115,31 +108,69 @@ test "a die is taken though one of its links weakens" {
 test "a shorter circle has no die to pour again" {
   tab = open_game()
   pour(tab, [3, 3, 3, 4, 4])
-  choose(tab, "Honey")
-  expect marked(tab) == "" and not tab.is_visible("Pour Honey again")
+  for name in ["Honey", "Ruby", "Sky"] {
+    choose(tab, name)
+    expect marked(tab) == "" and not tab.is_visible("Pour {name} again")
+    tab.click("Back to the funnel")
+  }
 }
 
-test "six pours take the circle to where no single pour can make it stronger" {
-  set_time_limit(180s)
-  tab = open_finale()
-  tab.click("Brisk")
-  var before = 32
-  for (name, faces, after) in [
-    ("Mint", [3, 3, 3, 3, 3], 44),
-    ("Jade", [0, 4, 4, 4, 4], 56),
-    ("Toffee", [0, 1, 5, 5, 5], 65),
-    ("Lilac", [2, 3, 3, 3, 3], 73),
-    ("Rose", [0, 3, 4, 4, 5], 79),
-    ("Cobalt", [2, 2, 2, 2, 6], 81),
-  ] {
+// Each step has a die's name, its first five faces, and the strength that it gives.
+fn strengthen(tab: BrowserTab, from: Int, steps: [(Str, [Int; 5], Int)]) {
+  var before = from
+  for (name, faces, after) in steps {
     choose_to_pour_again(tab, name)
     pour(tab, faces)
     expect text_of(tab, ".brief h2") == "Stronger: from {before} to {after}!"
     tab.click("See the whole circle")
     before = after
   }
+}
 
-  expect marked(tab) == "" and tab.is_visible(no_single_pour) and strongest_ever(tab) == "81"
+fn expect_dice_that_would_work(tab: BrowserTab, name: Str, count: Int) {
+  choose_to_pour_again(tab, name)
+  expect text_of(tab, ".brief p").ends_with(". {count} of the 331 possible dice would work.")
+  tab.click("Keep the old {name}")
+}
+
+test "fourteen pours take the circle to where no single pour can make it stronger" {
+  set_time_limit(300s)
+  tab = open_finale()
+  tab.click("Brisk")
+  strengthen(tab, 32, [
+    ("Mint", [3, 3, 3, 3, 3], 44),
+    ("Jade", [0, 4, 4, 4, 4], 56),
+    ("Toffee", [0, 1, 5, 5, 5], 65),
+    ("Lilac", [2, 3, 3, 3, 3], 73),
+    ("Rose", [0, 3, 4, 4, 5], 79),
+    ("Cobalt", [2, 2, 2, 2, 6], 81),
+  ])
+
+  expect marked(tab) == "Ruby Sky"
+    and not tab.is_visible(no_single_pour)
+    and strongest_ever(tab) == "81"
+  expect_dice_that_would_work(tab, "Ruby", 11)
+  expect_dice_that_would_work(tab, "Sky", 14)
+  strengthen(tab, 81, [("Sky", [1, 1, 1, 6, 6], 88)])
+  choose_to_pour_again(tab, "Ruby")
+  pour(tab, [1, 1, 1, 6, 6])
+  expect text_of(tab, ".brief h2") == "That’s Sky again. The circle needs a new die."
+  tab.click("Keep the old Ruby")
+
+  strengthen(tab, 88, [
+    ("Cobalt", [2, 2, 2, 2, 2], 96),
+    ("Ruby", [2, 2, 2, 2, 6], 100),
+    ("Rose", [0, 0, 4, 5, 6], 102),
+    ("Sky", [0, 1, 1, 1, 8], 108),
+    ("Lime", [0, 0, 5, 5, 5], 114),
+    ("Rose", [0, 0, 0, 7, 7], 126),
+    ("Sky", [1, 1, 1, 1, 1], 131),
+  ])
+
+  expect marked(tab) == "" and tab.is_visible(no_single_pour) and strongest_ever(tab) == "131"
+  strongest = ring(tab)
+  tab.reload()
+  expect ring(tab) == strongest and tab.is_visible(no_single_pour)
 }
 
 test "the same die can be poured again and again" {
@@ -152,6 +183,46 @@ test "the same die can be poured again and again" {
   expect text_of(tab, ".brief p").starts_with("Old Mint: 2 2 2 3 3 9. Strength to pass: 40.")
   pour(tab, [3, 3, 3, 3, 3])
   expect text_of(tab, ".brief h2") == "Stronger: from 40 to 44!"
+}
+
+test "a new Ruby takes the old one's seat, and is saved at once" {
+  set_time_limit(120s)
+  tab = open_finale(has_places: each(true, false))
+  choose_to_pour_again(tab, "Ruby")
+  pour(tab, [1, 2, 2, 2, 7])
+  expect text_of(tab, ".brief h2") == "Stronger: from 32 to 36!"
+  expect text_of(tab, ".brief p") == "It beats Toffee 16–14, and loses to Lilac 12–24."
+
+  if each(true, false) { tab.reload() } else { tab.press("space") }
+  expect is_at_finale(tab) and ring(tab) == twelve.replace("Ruby 2 2 2 3 6 6", "Ruby 1 2 2 2 7 7")
+  expect text_of(tab, ".notice") == "" and text_of(tab, ".scorecard dd") == "1 0 12 36"
+  choose(tab, "Ruby")
+  expect text_of(tab, ".offer") == "No die would be stronger here."
+  expect_dice_that_would_work(tab, "Lilac", 17)
+}
+
+test "Ruby stays as it was dealt after a die that's no stronger, or its own twin" {
+  set_time_limit(120s)
+  tab = open_finale()
+  choose_to_pour_again(tab, "Ruby")
+  pour(tab, [1, 2, 2, 3, 6])
+  expect text_of(tab, ".brief h2") == "That keeps the circle, but makes it no stronger."
+  tab.click("Try again")
+  pour(tab, [6, 2, 3, 2, 6])
+  expect text_of(tab, ".brief h2") == "That’s Ruby again. The circle needs a new die."
+  if each(true, false) { tab.click("Keep the old Ruby") } else { tab.reload() }
+  expect is_at_finale(tab) and ring(tab) == twelve
+}
+
+test "Ruby can be poured again as often as it's offered" {
+  set_time_limit(120s)
+  tab = open_finale()
+  strengthen(tab, 32, [("Ruby", [0, 2, 2, 3, 7], 33)])
+  expect tab.is_visible("Ruby: 0 2 2 3 7 7, can be poured again")
+  expect_dice_that_would_work(tab, "Ruby", 5)
+  strengthen(tab, 33, [("Ruby", [2, 2, 3, 3, 3], 36)])
+  tab.reload()
+  expect ring(tab) == twelve.replace("Ruby 2 2 2 3 6 6", "Ruby 2 2 3 3 3 8")
 }
 
 // Steady's 3.8 beats a second make 18 in 4.9 seconds, and the first pip lands on the third.

@@ -7,20 +7,16 @@ import ./strength { seat_after, strength, twins_are_as_strong }
 
 pub type Repour { pub readonly circle: Circle, pub readonly seat: Int }
   claim @circle.pieces.size == full_circle and 0 <= @seat < full_circle
-  // Ruby and Sky stay as they were dealt.
-  claim @circle.pieces[@seat].color is not :ruby | :sky
 
 pub fn Repour.of(circle: Circle, color: Color) -> Repour? {
   claim (result is none)
-    == (circle.pieces.size < 12
-      or color is :ruby | :sky
-      or every piece in circle.pieces { piece.color != color })
+    == (circle.pieces.size < 12 or every piece in circle.pieces { piece.color != color })
   claim if result is some(repour) {
     repour.circle == circle
       and every seat, piece in circle.pieces { (piece.color == color) == (seat == repour.seat) }
   }
 
-  if circle.pieces.size < full_circle or color is :ruby | :sky { return none }
+  if circle.pieces.size < full_circle { return none }
   Repour { circle, seat: try circle.pieces.find_where(piece => piece.color == color) }
 }
 
@@ -36,7 +32,7 @@ pub fn Repour.strength_to_pass(self) -> Int { strength(@circle.pieces) }
 
 pub fn Repour.pieces_with(self, die: Die) -> List<Piece> {
   var pieces = copy @circle.pieces
-  pieces[@seat].die = die
+  pieces[@seat] = @old_piece().poured_again(die)
   pieces
 }
 
@@ -81,8 +77,7 @@ pub spec fn would_work(pieces: [Piece], seat: Int, die: Die) -> Bool {
   die.beats(pieces[(seat + 1) % 12].die)
     and pieces[(seat + 11) % 12].die.beats(die)
     and (every piece in pieces { not is_permutation(piece.die.faces, die.faces) })
-    and strength(pieces.with_item_at(seat, Piece { color: pieces[seat].color, die }))
-      > strength(pieces)
+    and strength(pieces.with_item_at(seat, pieces[seat].poured_again(die))) > strength(pieces)
 }
 
 pub proof fn twins_work_alike(repour: Repour, die: Die, twin: Die) {

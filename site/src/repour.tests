@@ -11,9 +11,9 @@ fn offers(circle: Circle) -> Text {
   challenges.map(offer => "{offer.new_color().title} {offer.answers.size}").join(", ")
 }
 
-test "the first game's circle has seven dice that could be stronger" {
+test "the first game's circle has nine dice that could be stronger" {
   expect offers(finished_circle())
-    == "Lilac 7, Toffee 20, Jade 1, Mint 33, Cobalt 4, Rose 12, Lime 11"
+    == "Lilac 7, Ruby 6, Toffee 20, Jade 1, Mint 33, Cobalt 4, Sky 2, Rose 12, Lime 11"
 }
 
 test "no die of a shorter circle can be poured again" {
@@ -60,13 +60,13 @@ test "a game can be strengthened until nothing is offered, just as the plain rul
   }
 
   :finished(first) = standing else panic("it has ended")
-  var circle = first
+  var circle = first, saved = Progress {}
+  saved.keep(first)
   loop {
     var dice = circle.pieces.map(piece => piece.die), offered = List<(Int, Challenge)>()
     for seat, piece in circle.pieces {
       challenge = Challenge.again(circle, piece.color)
-      expected: List<Die> = if Int(piece.color) < 2 { [] } else { model.stronger_dice(dice, seat) }
-      expect (challenge?.answers else []) == expected
+      expect (challenge?.answers else []) == model.stronger_dice(dice, seat)
       if challenge is some(offer) { offered.push((seat, offer)) }
     }
 
@@ -77,5 +77,7 @@ test "a game can be strengthened until nothing is offered, just as the plain rul
     circle = challenge.close_with(dice[seat]) else panic("an answer works")
     expect circle.pieces.map(piece => piece.die) == dice
     expect circle.pieces.map(piece => piece.color) == first.pieces.map(piece => piece.color)
+    saved.keep(circle)
+    expect saved.circle() == circle and ladder.is_same_game(first.pieces, circle.pieces)
   }
 }

@@ -94,7 +94,7 @@ pub fn Tabletop.judge(edit self, pour: Pour) {
   // Pouring again changes only the die that was chosen, and only by a pour that works.
   claim if old @repour() is some(repour) {
     if pour.finished_die() is some(die) and would_work(before, repour.seat, die) {
-      @pieces() == before.with_item_at(repour.seat, Piece { color: before[repour.seat].color, die })
+      @pieces() == before.with_item_at(repour.seat, before[repour.seat].poured_again(die))
     } else {
       @pieces() == before
     }
