@@ -1,9 +1,11 @@
 // Tabs that pour dice again at the same time.
+import json
 import test_tabs { BrowserTab, becomes_true, css, wait }
 import ./player {
   choose_to_pour_again, dice_on, finished_save, open_game, pips_left, pour, resume_game, save_with,
-  strongest_ever, text_of, turn_after_each,
+  saved_game, strongest_ever, text_of, turn_after_each,
 }
+import ./progress { Progress }
 
 with test_tabs
 
@@ -98,4 +100,88 @@ test "a new game asks again if another tab has made the circle stronger meanwhil
   expect text_of(tab, ".strength") == "strength 40"
   tab.click("Give it up")
   expect dice_on(tab).size == 2 and strongest_ever(tab) == "40"
+}
+
+fn ruby_and_sky(tab: BrowserTab) -> Text { text_of(tab, "#seat-ruby span, #seat-sky span") }
+
+test "tabs take turns at Ruby and Sky in one game, and only a poured one brings a notice" {
+  set_time_limit(120s)
+  (first, second) = (resume_game(12), open_game())
+  choose_to_pour_again(first, "Ruby")
+  pour(first, [0, 2, 2, 3, 7])
+  choose_to_pour_again(second, "Sky")
+  pour(second, [0, 1, 2, 6, 6])
+  for tab in [first, second] {
+    expect ruby_and_sky(tab) == "0 2 2 3 7 7 0 1 2 6 6 6" and notice(tab) == ""
+  }
+
+  if each(false, true) { second.reload() }
+  choose_to_pour_again(first, "Ruby")
+  pour(first, [2, 2, 3, 3, 3])
+  expect dice_on(first) == dice_on(second) and notice(first) == ""
+  expect notice(second)
+    == "Another tab got there first, so your Ruby (0 2 2 3 7 7) has been replaced."
+}
+
+test "a new Ruby that another tab's circle outdoes gives way to the dealt one, with a notice" {
+  set_time_limit(120s)
+  tab = resume_game(12)
+  choose_to_pour_again(tab, "Ruby")
+  tab.press("space")
+  tab.store(:local, "progress", save_with(:rose, [0, 4, 4, 4, 4, 5]), is_heard: false)
+  turn_after_each(tab, [1, 2, 2, 2, 7])
+  expect becomes_true(5s, () => text_of(tab, ".strength") == "strength 40")
+  expect notice(tab) == "Another tab got there first, so your Ruby (1 2 2 2 7 7) has been replaced."
+  expect ruby_and_sky(tab) == "2 2 2 3 6 6 1 1 4 5 5 5"
+}
+
+test "a stronger circle is saved over one with a new Ruby, and isn't mixed with it" {
+  set_time_limit(120s)
+  tab = resume_game(12)
+  choose_to_pour_again(tab, "Mint")
+  tab.press("space")
+  tab.store(:local, "progress", save_with(:ruby, [1, 2, 2, 2, 7, 7]), is_heard: false)
+  turn_after_each(tab, [3, 3, 3, 3, 3])
+  wait(5s)
+  for each_tab in [tab, open_game()] {
+    expect text_of(each_tab, ".strength") == "strength 44" and notice(each_tab) == ""
+    expect ruby_and_sky(each_tab) == "2 2 2 3 6 6 1 1 4 5 5 5"
+  }
+}
+
+test "a shorter circle takes up a new Ruby without a notice, and keeps it if the save is set back" {
+  tab = resume_game(each(2, 7))
+  tab.store(:local, "progress", save_with(:ruby, [1, 2, 2, 2, 7, 7]))
+  for save in [finished_save(true), saved_game(7), saved_game(2)] {
+    tab.store(:local, "progress", save)
+    expect ruby_and_sky(tab) == "1 2 2 2 7 7 1 1 4 5 5 5" and notice(tab) == ""
+  }
+}
+
+test "a new game after a new Ruby begins in both tabs, with the rivals that it was dealt" {
+  (first, second) = (open_game(), open_game())
+  first.store(:local, "progress", save_with(:ruby, [1, 2, 2, 2, 7, 7]))
+  first.click("Play again with new rivals")
+  first.click("Give it up")
+  expect dice_on(first).size == 2 and dice_on(first) == dice_on(second)
+  expect notice(second) == "Another tab began a different game, so this circle was cleared away."
+  expect strongest_ever(second) == "36"
+}
+
+test "a tab on an older build forgets how Ruby was dealt, but no die is lost and play goes on" {
+  set_time_limit(120s)
+  tab = open_game()
+  save = save_with(:ruby, [0, 2, 2, 3, 7, 7])
+  tab.store(:local, "progress", save)
+  twelve = dice_on(tab)
+  tab.store(:local, "progress", json.encode(Progress {
+    ..json.decode<Progress>(save),
+    dealt_ruby: none,
+  }))
+
+  expect dice_on(tab) == twelve
+  choose_to_pour_again(tab, "Ruby")
+  pour(tab, [2, 2, 3, 3, 3])
+  tab.reload()
+  expect text_of(tab, ".strength") == "strength 36"
 }
