@@ -65,6 +65,12 @@ fn all_differ(pieces: [Piece]) -> Bool {
   true
 }
 
+proof fn still_differ(pieces: [Piece], seat: Int, die: Die) {
+  require all_differ(pieces) and 0 <= seat < pieces.size
+  require every piece in pieces { not is_permutation(piece.die.faces, die.faces) }
+  claim all_differ(pieces.with_item_at(seat, pieces[seat].poured_again(die)))
+}
+
 fn closes(chain: [Piece], die: Die) -> Bool {
   require chain.size > 0
 
@@ -117,10 +123,9 @@ pub fn Challenge.of(chain: [Piece]) -> Challenge? {
 // The challenge of pouring this die again, which is set exactly when some die would work.
 pub fn Challenge.again(circle: Circle, color: Color) -> Challenge? {
   claim (result is not none)
-    == (circle.pieces.size == 12
-      and any seat, piece in circle.pieces {
-        piece.color == color and any die: Die { would_work(circle.pieces, seat, die) }
-      })
+    == (circle.pieces.size == 12 and any seat, piece in circle.pieces {
+      piece.color == color and any die: Die { would_work(circle.pieces, seat, die) }
+    })
 
   claim if result is some(challenge) {
     challenge.repour is some(repour)
@@ -179,6 +184,7 @@ pub fn Challenge.close_with(self, die: Die) -> Circle? {
 
   if @repour is some(repour) {
     if not repour.accepts(die) { return none }
+    proof still_differ(@chain, repour.seat, die)
     return Circle { pieces: repour.pieces_with(die) }
   }
 

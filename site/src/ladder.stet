@@ -21,7 +21,8 @@ pub fn is_same_game(earlier: [Piece], later: [Piece]) -> Bool {
   claim result == every piece in earlier {
     if piece.color is :ruby | :sky {
       any other in later {
-        other.color == piece.color and other.dealt_die() == piece.dealt_die()
+        other.color == piece.color
+          and (other.dealt_as else other.die) == (piece.dealt_as else piece.die)
       }
     }
   }

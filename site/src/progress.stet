@@ -75,6 +75,20 @@ pub fn Progress.keep(edit self, circle: Circle) {
   proof closes_again(circle)
 }
 
+// Whichever of the twelve is poured again, the save that held the old circle takes the new one.
+pub proof fn die_poured_again_is_saved(saved: Progress, color: Color, die: Die) {
+  claim if saved.circle() is some(circle)
+      and Challenge.again(circle, color) is some(challenge)
+      and challenge.close_with(die) is some(stronger) {
+    after_keeping(saved, stronger).circle() == stronger
+  }
+}
+
+fn after_keeping(take saved: Progress, circle: Circle) -> Progress {
+  saved.keep(circle)
+  saved
+}
+
 // `given_up` is the circle that was saved when the player chose to start over. Another tab may have
 // saved since, or this one may not have heard. Returns whether the game began.
 pub fn Progress.begin_game(edit self, rivals: [Die], given_up: Circle?) -> Bool {

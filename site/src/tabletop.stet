@@ -23,6 +23,8 @@ pub type Tabletop {
   claim every method except [judge, follow, begin_anew] { is_same_circle(@pieces(), old @pieces()) }
   // Nor does any other method report a loss, or drop the report of one.
   claim every method except [follow, begin_anew, dismiss_loss] { @loss == old @loss }
+  // No pour makes it another game, even one that replaces Ruby or Sky.
+  claim every method except [follow, begin_anew] { is_same_game(old @pieces(), @pieces()) }
   // Within a game, a finished circle keeps its twelve dice, and never gets weaker.
   claim every method except [begin_anew] {
     if old @pieces().size == 12 and is_same_game(old @pieces(), @pieces()) {
