@@ -9,6 +9,17 @@ fn move_pip(tab: BrowserTab, from: Int, to: Int) {
   for face in [from, to] { tab.click(css(".tray li:nth-child({face}) button")) }
 }
 
+// Moves the plan's pips until it has these faces.
+fn plan(tab: BrowserTab, faces: [Int; 6]) {
+  loop {
+    now = tab.texts(css(".tray span")).map(pips => pips.to_int() else panic("it's a number"))
+    spare = List.filled_by(6, face => now[face] - faces[face])
+    from = spare.find_where(pips => pips > 0) else return
+    to = spare.find_where(pips => pips < 0) else panic("both have 21 pips")
+    move_pip(tab, from + 1, to + 1)
+  }
+}
+
 test "a plan says which halves of the challenge it meets, and by what score" {
   tab = open_game()
   expect forecast(tab) == ""
@@ -83,6 +94,37 @@ test "a plan that's no stronger says so, and one that breaks a link has no stren
   tab.click("Keep the old Mint")
   choose_to_pour_again(tab, "Rose")
   expect forecast(tab) == ""
+}
+
+test "a plan that's another die's twin says so, and shows no strength" {
+  tab = resume_game(12)
+  choose_to_pour_again(tab, "Mint")
+  tab.click("Plan it first")
+  expect forecast(tab) == "Beat Cobalt Yes 12–9 Lose to Jade Yes 12–15 Strength 32"
+  tab.click("Hint")
+  expect tab.texts(css(".tray span")).sorted().join(" ") == "2 2 3 4 5 5"
+  expect forecast(tab) == "Beat Cobalt Yes 16–10 Lose to Jade Yes 12–16 Twin of Rose"
+  plan(tab, [3, 3, 3, 3, 3, 6])
+  expect forecast(tab) == "Beat Cobalt Yes 25–11 Lose to Jade Yes 11–15 Strength 44"
+
+  // This one would break a link too.
+  plan(tab, [5, 5, 5, 3, 3, 0])
+  expect forecast(tab) == "Beat Cobalt Yes 20–13 Lose to Jade No 11–11 Twin of Jade"
+  plan(tab, [5, 2, 5, 2, 5, 2])
+  expect forecast(tab) == "Beat Cobalt Yes 12–9 Lose to Jade Yes 12–15 Strength 32"
+}
+
+test "a plan is called a twin while the circle is growing too" {
+  set_time_limit(120s)
+  tab = open_game()
+  for faces in [[0, 0, 3, 3, 7], [0, 0, 1, 6, 6], [0, 0, 3, 5, 6]] {
+    pour(tab, faces)
+    tab.click("Widen the circle")
+  }
+
+  tab.click("Plan it first")
+  plan(tab, [2, 2, 2, 3, 6, 6])
+  expect forecast(tab) == "Beat Sky Yes 20–16 Lose to Lilac Yes 16–17 Twin of Ruby"
 }
 
 test "on a phone the forecast and the faces are in sight together, and no button moves for them" {
