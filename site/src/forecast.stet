@@ -3,6 +3,7 @@ import ./circle { Challenge }
 import ./die { Die, tally }
 import ./faces { Name }
 import ./goals { Stamp }
+import ./outlook { outlook }
 import ./piece { Piece }
 
 pub view Forecast(challenge: Challenge, plan: Die) {
@@ -13,13 +14,10 @@ pub view Forecast(challenge: Challenge, plan: Die) {
     <b>"Plan"</b>
     <Half verb="Beat" rival={@weaker} plan={plan} is_met={plan.beats(@weaker.die)}/>
     <Half verb="Lose to" rival={@stronger} plan={plan} is_met={@stronger.die.beats(plan)}/>
-    if challenge.repour is some(repour) {
-      <p>
-        <span>"Strength "</span>
-        <strong>
-          if repour.strength_with(plan) is some(strength) { {strength} } else { "no circle" }
-        </strong>
-      </p>
+    match outlook(challenge, plan) {
+      some(:strength(strength)) => <p><span>"Strength "</span><strong>{strength}</strong></p>
+      some(:no_circle) => <p><span>"Strength "</span><strong>"no circle"</strong></p>
+      none => {}
     }
   </div>
 }
