@@ -161,6 +161,11 @@ pub fn Challenge.circle_size(self) -> Int {
 pub fn Challenge.new_color(self) -> Color { @repour?.old_piece().color else Color.all[@chain.size] }
 
 pub fn Challenge.twin_of(self, die: Die) -> Piece? {
+  claim if result is some(twin) { @chain.has(twin) }
+  claim every piece in @chain {
+    (result?.color == piece.color) == is_permutation(piece.die.faces, die.faces)
+  }
+
   @chain.first_where(piece => piece.die.is_twin_of(die))
 }
 

@@ -15,6 +15,7 @@ pub view Forecast(challenge: Challenge, plan: Die) {
     <Half verb="Beat" rival={@weaker} plan={plan} is_met={plan.beats(@weaker.die)}/>
     <Half verb="Lose to" rival={@stronger} plan={plan} is_met={@stronger.die.beats(plan)}/>
     match outlook(challenge, plan) {
+      some(:twin(color)) => <p><span>"Twin of "</span><Name color={color}/></p>
       some(:strength(strength)) => <p><span>"Strength "</span><strong>{strength}</strong></p>
       some(:no_circle) => <p><span>"Strength "</span><strong>"no circle"</strong></p>
       none => {}

@@ -142,6 +142,19 @@ test "on a phone the forecast and the faces are in sight together, and no button
   }
 }
 
+test "on a phone a twin's name is in sight with the faces" {
+  set_time_limit(120s)
+  tab = resume_game(12)
+  choose_to_pour_again(tab, "Mint")
+  tab.click("Plan it first")
+  plan(tab, [0, 2, 2, 5, 6, 6])
+  expect forecast(tab).ends_with("Twin of Toffee")
+  for (width, height) in [(390, 664), (320, 568)] {
+    tab.resize(width, height)
+    expect_plan_in_sight(tab, width, height)
+  }
+}
+
 fn expect_plan_in_sight(tab: BrowserTab, width: Int, height: Int) {
   boxes = tab.bounding_boxes(css(".forecast p, .tray li"))
   expect boxes.size >= 8 and not tab.overflows_horizontally(css(".forecast"))
