@@ -1,6 +1,6 @@
 // What's in sight on a small screen, as a dialog opens or a game begins.
 import test_tabs { BrowserTab, css }
-import ./player { choose, open_game, resume_game, text_of }
+import ./player { choose, open_game, resume_game, saved_game, text_of }
 
 with test_tabs
 
@@ -45,4 +45,49 @@ test "playing again on a phone begins with the headline and the Pour button in s
   tab.click("Give it up")
   expect text_of(tab, ".brief h2") == "Pour a die that beats Ruby and loses to Sky"
   expect is_in_sight(tab, ".brief h2, #pour", 390, 664)
+}
+
+// Phones upright and sideways, a window that has been zoomed far in, and a laptop.
+const screens = [
+  (320, 568), (320, 200), (340, 640), (360, 640), (390, 664), (568, 320), (844, 390), (1366, 660),
+]
+
+type Hand = mouse | finger | keyboard
+
+fn work(tab: BrowserTab, control: Str, hand: Hand) {
+  match hand {
+    :mouse => tab.click(control)
+    :finger => tab.tap(control)
+    :keyboard => tab.press_in(control, "enter")
+  }
+}
+
+test "every dialog opens at its top and fits the screen's width, however it's opened" {
+  set_time_limit(120s)
+  tab = resume_game(11)
+  hand = each(Hand.mouse, :finger, :keyboard)
+  for (width, height) in screens {
+    tab.resize(width, height)
+    for control in ["How to play", "New game", css("#seat-cobalt")] {
+      work(tab, control, hand)
+      expect is_in_sight(tab, "dialog, dialog :is(h2, h3)", width, height)
+      expect not tab.overflows_horizontally(css("dialog, dialog div"))
+      tab.press("escape")
+    }
+  }
+}
+
+test "every new game begins with its headline in sight, however it's begun" {
+  set_time_limit(120s)
+  tab = open_game()
+  hand = each(Hand.mouse, :finger, :keyboard)
+  for (width, height) in screens {
+    tab.resize(width, height)
+    for (dice, control) in [(2, "New game"), (5, "New game"), (12, "Play again with new rivals")] {
+      tab.store(:local, "progress", saved_game(dice))
+      work(tab, control, hand)
+      if dice > 2 { work(tab, "Give it up", hand) }
+      expect text_of(tab, ".vacant b") == "Honey" and is_in_sight(tab, ".brief h2", width, height)
+    }
+  }
 }
