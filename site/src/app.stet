@@ -9,6 +9,7 @@ import ./game
 import ./goals { Goals }
 import ./in_play
 import ./masthead { Masthead }
+import ./modal { Modal }
 import ./new_game
 import ./notice { Notice }
 import ./pour { Pour }
@@ -62,6 +63,9 @@ claim before game.begin_anew(_) {
 }
 
 claim before saves.begin_game(_, given_up) { dialog.confirm returned true or given_up is none }
+
+// A dialog that's added later opens at its top too.
+claim never uses dialog.Dialog except [Modal]
 
 view Page() {
   <div
@@ -124,7 +128,7 @@ view CircleSoFar(challenge: Challenge) {
     <Scorecard/>
   </section>
   if @chosen is some(link) {
-    <dialog.Dialog aria-label="Two dice from the circle" on.close={close_duel()}>
+    <Modal label="Two dice from the circle" on.close={close_duel()}>
       <Duel link={link}/>
       <button
         on.click={
@@ -134,7 +138,7 @@ view CircleSoFar(challenge: Challenge) {
       >
         "Back to the funnel"
       </button>
-    </dialog.Dialog>
+    </Modal>
   }
 }
 

@@ -9,8 +9,17 @@
   border-top: 1px solid #ffffff14;
 }
 
+/* On a narrow phone, the button's words wrap and the dice keep their size. */
+.rolls button { flex: 0 1 auto; white-space: normal }
+
+@media (width < 24rem) {
+  .rolls { gap: 0.4rem }
+  .rolls button { padding-inline: 0.4rem; font-size: 0.85rem }
+}
+
 .roller {
   --pip-motion: none;
+  flex: none;
   display: grid;
   gap: 0.2rem;
   width: 3.5rem;

@@ -1,6 +1,6 @@
-import widgets/dialog
 import ./circle { full_circle }
 import ./die { pip_total }
+import ./modal { Modal }
 import ./presses
 
 pub view Help(on.close) {
@@ -9,7 +9,7 @@ pub view Help(on.close) {
     presses.leave_dialog()
   }
 
-  <dialog.Dialog aria-label="How to play" on.close={close()}>
+  <Modal label="How to play" on.close={close()}>
     <h2>"Rock, paper, scissors, with dice"</h2>
     <p>
       "Three dice can be made so that each usually beats the next, and the last beats the first. "
@@ -49,5 +49,5 @@ pub view Help(on.close) {
     >
       "Got it"
     </button>
-  </dialog.Dialog>
+  </Modal>
 }

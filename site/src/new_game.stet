@@ -14,6 +14,10 @@ pub action ask() {
   }
 
   Window.focus("pour")
+
+  // On a phone, the page scrolls to whatever gets the focus, so this has to come after all of that.
+  await next_draw()
+  Window.scroll("html", 0, 0)
 }
 
 fn agrees_to_give_up() -> Bool {

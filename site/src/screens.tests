@@ -1,5 +1,5 @@
 // What's in sight on a small screen, as a dialog opens or a game begins.
-import test_tabs { BrowserTab, css }
+import test_tabs { BrowserTab, css, wait }
 import ./player { choose, open_game, resume_game, saved_game, text_of }
 
 with test_tabs
@@ -35,6 +35,9 @@ test "Sky's dialog opens at its title on the narrowest phone, and its grid and d
   choose(tab, "Sky")
   expect not tab.overflows_horizontally(css("dialog"))
   expect is_in_sight(tab, "dialog h3, dialog .grid, dialog .face-tile", 320, 568)
+  tab.click("Roll 3,600 times")
+  wait(10s)
+  expect not tab.overflows_horizontally(css("dialog, dialog div"))
 }
 
 test "playing again on a phone begins with the headline and the Pour button in sight" {
