@@ -158,3 +158,13 @@ dialog { border: 1px solid #ffffff24; background: var(--felt); color: var(--crea
 @media (prefers-reduced-motion: reduce) {
   * { animation: none !important; transition: none !important }
 }
+
+/* In high-contrast mode the browser drops backgrounds and shadows, but leaves an SVG's colors as
+   they are, and those of a pressed or current control. So each of those is given the theme's own,
+   here and in src/. */
+@media (forced-colors: active) {
+  .table-top .masthead button[aria-pressed="true"] { background: Highlight; color: HighlightText }
+  .face-tile rect { fill: var(--face, CanvasText) }
+  .face-tile .pip { fill: var(--pip, Canvas) }
+  .face-tile .socket { stroke: var(--pip, Canvas); stroke-width: 0.06 }
+}

@@ -84,3 +84,10 @@
 @media (width < 44rem) {
   .alcove { --full-height: clamp(15rem, 100svh - 36rem, 24rem); border-radius: 5rem 5rem 1rem 1rem }
 }
+
+/* The funnel is a picture in dark ink on cream. It keeps that ground, where red lines are plain in
+   any theme. */
+@media (forced-colors: active) {
+  .alcove { forced-color-adjust: none; border-color: CanvasText }
+  .pour-button { border: 2px solid }
+}

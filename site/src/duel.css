@@ -36,3 +36,10 @@ figcaption { color: var(--faint); font-variant-numeric: tabular-nums; text-align
 .level { stroke: #ffffff33 }
 .expected { stroke: var(--cream); stroke-dasharray: 3 3 }
 polyline { fill: none; stroke: var(--die); stroke-width: 2; stroke-linejoin: round }
+
+@media (forced-colors: active) {
+  .chart text { fill: CanvasText }
+  .level { stroke: GrayText }
+  .expected { stroke: CanvasText }
+  polyline { stroke: Highlight }
+}

@@ -66,3 +66,11 @@
   .totals dt { justify-content: center; font-size: 0.7rem }
   .totals dd { font-size: 1.15rem }
 }
+
+/* With only one color, the disc is hollow, so that it isn't taken for the square. */
+@media (forced-colors: active) {
+  .mark { forced-color-adjust: none; background: CanvasText }
+  .loss { background: radial-gradient(closest-side, Canvas 58%, CanvasText 62%) }
+  .waiting td { outline: 1px solid GrayText; outline-offset: -1px }
+  .totals .ahead { outline: 1px solid; outline-offset: -1px }
+}

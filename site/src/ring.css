@@ -124,3 +124,12 @@ svg { display: block; width: 100%; overflow: visible; animation: fade-in 0.9s }
 
 @keyframes fade-in { from, 30% { opacity: 0 } }
 @keyframes lap { 15%, 80% { opacity: 0.7 } to { stroke-dashoffset: -300 } }
+
+@media (forced-colors: active) {
+  .arrow path, .closed .arrow path { stroke: CanvasText }
+  .arrow text, .arrow tspan { fill: CanvasText }
+  .wanted { opacity: 1 }
+  .halo { stroke: Highlight }
+  button.seat { forced-color-adjust: auto; border: 1px solid; background: Canvas; color: CanvasText }
+  .seat[aria-current="true"]::before { inset: -9%; border: 3px solid CanvasText }
+}

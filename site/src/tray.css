@@ -23,3 +23,9 @@ li > :first-child {
 .unpoured { --face: #00000033; --pip: var(--die); --edge: var(--die) }
 button.unpoured:enabled:hover { --face: #ffffff1f }
 span { font-weight: 700 }
+
+@media (forced-colors: active) {
+  .unpoured, button.unpoured:enabled:hover { --face: Canvas; --pip: CanvasText; --edge: CanvasText }
+  .lit { border-radius: 0.6rem; outline: 3px solid Highlight; outline-offset: 2px }
+  .lit > :first-child { translate: none; box-shadow: none }
+}
