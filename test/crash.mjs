@@ -2,41 +2,9 @@
 // Kills the browser two seconds after a change, and opens the page again.
 import assert from "node:assert/strict";
 import { test } from "node:test";
-import { sleep, withBrowser } from "./support/chromium.mjs";
+import { withBrowser } from "./support/chromium.mjs";
+import { crashAndReopen } from "./support/crashes.mjs";
 import { click, finishedSave, openGame, pour, storeSave, textOf } from "./support/game.mjs";
-
-// Gives all that the page shows of the game, once it has had a moment.
-async function settled(browser) {
-  await sleep(2000);
-  return {
-    headline: await textOf(browser, ".brief h2"),
-    dice: await textOf(browser, ".seat:not(.vacant)"),
-    scorecard: await textOf(browser, ".scorecard dd"),
-    notice: await textOf(browser, ".notice p"),
-  };
-}
-
-// The game has to come back as it was, with no notice even on the way.
-async function crash(browser) {
-  const before = await settled(browser);
-  await browser.kill();
-  await browser.start();
-  await browser.send("Page.enable");
-  await browser.send("Page.addScriptToEvaluateOnNewDocument", {
-    source: `new MutationObserver(() => window.notice ??= document.querySelector(".notice p")?.textContent)
-      .observe(document, { childList: true, subtree: true })`,
-  });
-
-  await openGame(browser);
-  await browser.until(
-    (dice) => [...document.querySelectorAll(".seat:not(.vacant)")].map((it) => it.textContent).join(" ") === dice,
-    before.dice,
-  );
-
-  assert.deepEqual(await settled(browser), before);
-  assert.equal(await browser.run(() => window.notice), undefined);
-  return before;
-}
 
 test("a browser that never had the game keeps seven dice", () => withBrowser(async (browser) => {
   await browser.start();
@@ -46,7 +14,7 @@ test("a browser that never had the game keeps seven dice", () => withBrowser(asy
     await click(browser, "Widen the circle");
   }
 
-  const { headline, scorecard } = await crash(browser);
+  const { headline, scorecard } = await crashAndReopen(browser);
   assert.equal(headline, "Pour a die that beats Lime and loses to Sky");
   assert.equal(scorecard, "5 0 7 –");
 }));
@@ -71,12 +39,12 @@ test("an older save keeps its stronger circle, and then its new game", () => wit
     await click(browser, "See the whole circle");
   }
 
-  assert.equal((await crash(browser)).scorecard, "16 0 12 81");
+  assert.equal((await crashAndReopen(browser)).scorecard, "16 0 12 81");
   assert.equal(await textOf(browser, ".strength"), " strength 81");
 
   await click(browser, "Play again with new rivals");
   await click(browser, "Give it up");
-  const { headline, scorecard } = await crash(browser);
+  const { headline, scorecard } = await crashAndReopen(browser);
   assert.equal(headline, "Pour a die that beats Ruby and loses to Sky");
   assert.equal(scorecard, "0 0 12 81");
 }));

@@ -27,6 +27,8 @@ claim never uses Tabletop.judge except [game.run_stream]
 // The only other dice are saved ones, which are read as the page opens or when another tab saves.
 // A circle is only saved if a pour has just closed it.
 claim never uses Tabletop.resume except [in_play.tabletop]
+claim never uses Tabletop.reopen except [game.finish_opening]
+claim never uses saves.recover except [game.finish_opening]
 claim never uses Tabletop.follow except [game.follow_other_tabs]
 
 claim before saves.keep(circle) {
@@ -55,6 +57,8 @@ claim never uses Storage.set except [
   saves.count,
   saves.set_pace,
   saves.toggle_sound,
+  saves.recover,
+  saves.update_backup,
 ]
 
 // A circle is never given up without asking, finished or not, on the table or in the save.

@@ -156,7 +156,18 @@ pub fn begin_anew(given_up: Circle?) -> Bool {
   true
 }
 
+// What a crash took comes back a moment after the page opens. Another tab may be the one to put it
+// back, so none is followed, or blamed, until then.
+var has_opened = false
+
+task finish_opening {
+  await saves.recover()
+  if in_play.reopen() { clear_bench() }
+  @has_opened = true
+}
+
 task follow_other_tabs {
+  run while @has_opened
   restart on saves.outside_changes
 
   if in_play.follow_save() { clear_bench() }

@@ -9,6 +9,8 @@ import ./tabletop { Tabletop }
 var tabletop = Tabletop.resume(saves.progress)
 pub live now = @tabletop
 
+pub fn reopen() -> Bool { @tabletop.reopen(saves.progress) }
+
 pub fn judge(pour: Pour) { @tabletop.judge(pour) }
 
 pub fn move_on() { @tabletop.move_on() }

@@ -1,6 +1,7 @@
 // What the browser keeps between visits.
 import json { Json }
 import storage
+import ./backup
 import ./circle { Circle }
 import ./die { Die }
 import ./progress { Progress }
@@ -19,6 +20,38 @@ live settings_slot = storage.slot("settings", Settings {})
 
 pub live progress = @progress_slot.value
 pub live settings = @settings_slot.value
+
+// Until the backup has been read, it may be all that's left of a game.
+var may_replace_backup = false
+
+// Puts back what a crash took.
+pub fn recover() {
+  answer = await backup.read()
+  @may_replace_backup = true
+
+  // A later try may work, so it's left alone until the player goes on without it.
+  if answer is :failed { return }
+
+  // Another tab may have put it back first, and gone on from there.
+  @progress_slot.read_again()
+  if answer is :found(latest) and latest.stamp > backup.stamp_of_save() {
+    @progress_slot.set(latest.progress)
+  }
+
+  update_backup()
+}
+
+// This goes by the save itself, so it covers a tab that has closed or runs an older build.
+task back_up_each_save {
+  restart on @progress_slot.found
+
+  update_backup()
+}
+
+fn update_backup() {
+  if not @may_replace_backup or @progress_slot.has_failed or @progress_slot.is_unreadable { return }
+  if @progress_slot.found is some(saved) { backup.write(saved) } else { backup.erase() }
+}
 
 pub fn count(pours: Size = 0, hints: Size = 0) {
   @progress_slot.change(it => it.count(pours, hints))

@@ -20,13 +20,13 @@ pub type Tabletop {
 }
   claim @closed_circle is none or @standing is :playing(_)
   // Any other method, even one that's added later, leaves the same dice in the same order.
-  claim every method except [judge, follow, begin_anew] { is_same_circle(@pieces(), old @pieces()) }
+  claim every method except [judge, reopen, follow, begin_anew] { is_same_circle(@pieces(), old @pieces()) }
   // Nor does any other method report a loss, or drop the report of one.
   claim every method except [follow, begin_anew, dismiss_loss] { @loss == old @loss }
   // No pour makes it another game, even one that replaces Ruby or Sky.
-  claim every method except [follow, begin_anew] { is_same_game(old @pieces(), @pieces()) }
+  claim every method except [reopen, follow, begin_anew] { is_same_game(old @pieces(), @pieces()) }
   // Within a game, a finished circle keeps its twelve dice, and never gets weaker.
-  claim every method except [begin_anew] {
+  claim every method except [reopen, begin_anew] {
     if old @pieces().size == 12 and is_same_game(old @pieces(), @pieces()) {
       @pieces().size == 12 and strength(@pieces()) >= strength(old @pieces())
     }
@@ -42,6 +42,19 @@ pub fn Tabletop.resume(saved: Progress) -> Tabletop {
   claim result.loss is none
 
   Tabletop { standing: saved.standing() else first_standing(first_rivals) }
+}
+
+// The page may have opened on a save that a crash had set back, even to a circle that was given up.
+// So this takes up the save whatever it holds, and reports no loss. Returns whether it did.
+pub fn Tabletop.reopen(edit self, saved: Progress) -> Bool {
+  claim if saved.circle() is some(circle) { is_same_circle(@pieces(), circle.pieces) }
+  claim if saved.standing() is some(standing) { @pieces() == standing.pieces() }
+  claim result or identical(self, old self)
+
+  standing = saved.standing() else return false
+  if standing.pieces() == @pieces() { return false }
+  self = Tabletop { standing, loss: @loss }
+  true
 }
 
 pub fn Tabletop.pieces(self) -> [Piece] {

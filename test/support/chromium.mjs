@@ -60,10 +60,20 @@ class Browser {
       }
     });
 
+    await this.openTab();
+  }
+
+  // The other methods work on `this.tab`, which is the newest unless it's set back.
+  async openTab() {
     const { targetId } = await this.#send("Target.createTarget", { url: "about:blank" });
-    const attached = await this.#send("Target.attachToTarget", { targetId, flatten: true });
-    this.sessionId = attached.sessionId;
+    this.tab = (await this.#send("Target.attachToTarget", { targetId, flatten: true })).sessionId;
+    await this.send("Page.enable");
     await this.send("Emulation.setFocusEmulationEnabled", { enabled: true });
+  }
+
+  // Runs a function in each of this tab's later pages, before their own scripts.
+  prepare(code) {
+    return this.send("Page.addScriptToEvaluateOnNewDocument", { source: `(${code})()` });
   }
 
   // Kills all of its processes at once, as a crash would.
@@ -110,7 +120,7 @@ class Browser {
   }
 
   send(method, params) {
-    return this.#send(method, params, this.sessionId);
+    return this.#send(method, params, this.tab);
   }
 
   async #send(method, params = {}, sessionId) {
