@@ -1,6 +1,10 @@
 // A page that opens on a save that it can't read.
+import json
 import test_tabs { BrowserTab, css, open_blank_tab }
+import ./die { Die, Pips }
+import ./ladder { first_rivals }
 import ./player { dice_on, finished_save, pour, text_of }
+import ./progress { Progress }
 
 with test_tabs
 
@@ -41,4 +45,48 @@ test "no save brings no notice, and nor does one with only a scorecard" {
   tab.click("Hint")
   tab.reload()
   expect text_of(tab, ".scorecard dd") == "0 1 – –" and notice(tab) == ""
+}
+
+// It has other rivals than the first game, so it's plain when the player has been started over.
+fn other_game() -> Text {
+  dice: List<[Pips; 6]> = [[2, 2, 2, 2, 6, 7], [1, 1, 4, 5, 5, 5], [3, 3, 3, 4, 4, 4]]
+  history = dice.map(faces => Die { faces })
+  json.encode(Progress { history, order: [:ruby, :sky, :honey], pours: 1, longest_circle: 3 })
+}
+
+type Damage = cut | dropped | replaced
+
+test "wherever a save is damaged, the player is told exactly when they're started over" {
+  set_time_limit(120s)
+  save = other_game()
+  damage = each(Damage.cut, :dropped, :replaced)
+  for at in 0..save.size {
+    (before, after) = (save.first_bytes(at), save.bytes[at + 1..].utf8_lossy())
+    text = match damage {
+      :cut => "{before}"
+      :dropped => "{before}{after}"
+      :replaced => "{before}0{after}"
+    }
+
+    tab = open_on(text, browser: "{at}")
+    expect notice(tab) == (if dice_on(tab) == first_game { unreadable } else { "" })
+    tab.close()
+  }
+}
+
+test "dice that can be read but make no game bring the notice, and keep their record" {
+  tab = open_on(json.encode(Progress { history: first_rivals.reversed(), longest_circle: 9 }))
+  expect dice_on(tab) == first_game and notice(tab) == unreadable
+  expect text_of(tab, ".scorecard dd") == "0 0 9 –"
+}
+
+test "a save that's damaged while a tab is open comes back, whatever that tab does next" {
+  tab = open_on(other_game())
+  dice = dice_on(tab)
+  tab.store(:local, "progress", cut_save(), is_heard: each(true, false))
+  if each<Text?>(none, "Hint", "Pour") is some(control) { tab.click(control) }
+  expect dice_on(tab) == dice and notice(tab) == ""
+  tab.reload()
+  expect dice_on(tab) == dice and notice(tab) == ""
+  expect text_of(tab, ".scorecard div:nth-child(3) dd") == "3"
 }
