@@ -48,6 +48,9 @@ claim never uses new_game.ask except [Masthead, Finale]
 // The table is only cleared once the save has been, so a circle that was spared is taken up.
 claim before Tabletop.begin_anew(_, _) { saves.begin_game returned true }
 
+// A save is only called unreadable if the page opened on it, and couldn't put it back.
+claim before Tabletop.report_unreadable_save(_) { saves.recover returned false }
+
 // Short of a new game, the player is told of a loss until they dismiss it or start a pour.
 claim never uses Tabletop.dismiss_loss except [Notice, game.start_pour]
 

@@ -161,8 +161,9 @@ pub fn begin_anew(given_up: Circle?) -> Bool {
 var has_opened = false
 
 task finish_opening {
-  await saves.recover()
+  is_sound = await saves.recover()
   if in_play.reopen() { clear_bench() }
+  if not is_sound { in_play.report_unreadable_save() }
   @has_opened = true
 }
 

@@ -21,6 +21,8 @@ pub fn keep_old_die() { @tabletop.keep_old_die() }
 
 pub fn follow_save() -> Bool { @tabletop.follow(saves.progress) }
 
+pub fn report_unreadable_save() { @tabletop.report_unreadable_save() }
+
 pub fn dismiss_loss() { @tabletop.dismiss_loss() }
 
 pub fn begin_anew(rivals: [Die]) { @tabletop.begin_anew(rivals) }

@@ -1,8 +1,9 @@
-// What the player lost when this tab took up another's save.
+// What the player lost when this tab took up another's save, or couldn't read its own.
 import ./ladder { is_same_game }
 import ./piece { Piece }
 
-pub data Loss { oldest: Piece, is_another_game: Bool }
+pub type Loss = to_another_tab(Taken) | unreadable_save
+pub data Taken { oldest: Piece, is_another_game: Bool }
 
 // Ruby and Sky don't count until they've been poured again.
 pub spec fn is_gone(piece: Piece, before: [Piece], after: [Piece]) -> Bool {
@@ -14,7 +15,7 @@ pub spec fn is_gone(piece: Piece, before: [Piece], after: [Piece]) -> Bool {
   not is_as_dealt and not (stays and is_same_game(before, after))
 }
 
-pub fn loss_between(before: [Piece], after: [Piece]) -> Loss? {
+pub fn loss_between(before: [Piece], after: [Piece]) -> Taken? {
   claim (result is not none) == any piece in before { is_gone(piece, before, after) }
   claim if result is some(loss) {
     before.has(loss.oldest)
@@ -28,7 +29,7 @@ pub fn loss_between(before: [Piece], after: [Piece]) -> Loss? {
   is_another_game = not is_same_game(before, after)
   gone =
     before.filter(piece => piece.was_poured() and (is_another_game or not has_twin(after, piece)))
-  Loss { oldest: try gone.min_by(piece => Int(piece.color)), is_another_game }
+  Taken { oldest: try gone.min_by(piece => Int(piece.color)), is_another_game }
 }
 
 fn has_twin(pieces: [Piece], piece: Piece) -> Bool {

@@ -19,9 +19,9 @@ const new_sky = Piece {
 test "Ruby or Sky is a loss only if it had been poured" {
   expect loss_between([dealt_ruby, dealt_sky], [new_ruby, new_sky]) is none
   expect loss_between([new_sky, new_ruby], [dealt_sky, dealt_ruby])
-    == Loss { oldest: new_ruby, is_another_game: false }
+    == Taken { oldest: new_ruby, is_another_game: false }
   expect loss_between([dealt_ruby, new_sky], [new_ruby, dealt_sky])
-    == Loss { oldest: new_sky, is_another_game: false }
+    == Taken { oldest: new_sky, is_another_game: false }
 }
 
 test "a Ruby that was poured back to its dealt faces is still a poured die" {

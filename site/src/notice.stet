@@ -1,4 +1,4 @@
-// Tells the player that another tab has taken dice off the table.
+// Tells the player that another tab has taken dice off the table, or that the save couldn't be read.
 import icons { Icon }
 import ./in_play
 import ./presses
@@ -27,12 +27,15 @@ pub view Notice() {
   <div id="notice" class="notice" role="alert">
     if in_play.now.loss is some(loss) {
       <p key={(loss, @visibility_changes)}>
-        if loss.is_another_game {
-          "Another tab began a different game, so this circle was cleared away."
-        } else {
-          "Another tab got there first, so your {loss.oldest.name()} "
-          <span>"({loss.oldest.die.sorted().spelled()})"</span>
-          " has been replaced."
+        match loss {
+          :unreadable_save => "Your saved game couldn't be read, so this is a new one."
+          :to_another_tab(taken) => if taken.is_another_game {
+            "Another tab began a different game, so this circle was cleared away."
+          } else {
+            "Another tab got there first, so your {taken.oldest.name()} "
+            <span>"({taken.oldest.die.sorted().spelled()})"</span>
+            " has been replaced."
+          }
         }
       </p>
       <button

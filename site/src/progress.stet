@@ -148,6 +148,14 @@ pub fn Progress.standing(self) -> Standing? {
   Standing.playing(try @first_challenge())
 }
 
+// It held a game, of which not even the rivals are left. Until the first circle closes, a sound
+// save has only its counts.
+pub fn Progress.is_spoiled(self) -> Bool {
+  claim if not @history.is_empty() { result == (@standing() is none) }
+
+  self != Progress { pours: @pours, hints: @hints } and @standing() is none
+}
+
 pub fn Progress.pieces(self) -> List<Piece> {
   @circle()?.pieces else @first_challenge()?.chain else []
 }

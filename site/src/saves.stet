@@ -24,27 +24,37 @@ pub live settings = @settings_slot.value
 // Until the backup has been read, it may be all that's left of a game.
 var may_replace_backup = false
 
-// Puts back what a crash took.
-pub fn recover() {
+// The last that this tab could read, unless it's been erased since.
+var last_readable: Progress? = none
+
+// Puts back what a crash took, or a save that can't be read. Returns false if the page opened on
+// such a save, and there's no game to put in its place.
+pub fn recover() -> Bool {
+  is_readable = not (@progress_slot.is_unreadable or @progress.is_spoiled())
+  opened_at = backup.stamp_of_save()
   answer = await backup.read()
   @may_replace_backup = true
 
   // A later try may work, so it's left alone until the player goes on without it.
-  if answer is :failed { return }
+  if answer is :failed { return is_readable }
 
   // Another tab may have put it back first, and gone on from there.
   @progress_slot.read_again()
-  if answer is :found(latest) and latest.stamp > backup.stamp_of_save() {
+  if answer is :found(latest) and latest.replaces(backup.stamp_of_save(), is_readable) {
     @progress_slot.set(latest.progress)
   }
 
   update_backup()
+  if is_readable { return true }
+  :found(latest) = answer else return false
+  latest.replaces(opened_at, is_readable) and latest.progress.standing() is not none
 }
 
 // This goes by the save itself, so it covers a tab that has closed or runs an older build.
 task back_up_each_save {
   restart on @progress_slot.found
 
+  if not @progress_slot.is_unreadable { @last_readable = @progress_slot.found }
   update_backup()
 }
 
@@ -54,6 +64,10 @@ fn update_backup() {
 }
 
 pub fn count(pours: Size = 0, hints: Size = 0) {
+  // Counted from nothing, an unreadable save would become a sound one with no dice, and the next
+  // page would start over without a word.
+  @progress_slot.read_again()
+  if @progress_slot.is_unreadable and @last_readable is some(saved) { @progress_slot.set(saved) }
   @progress_slot.change(it => it.count(pours, hints))
 }
 

@@ -15,14 +15,14 @@ import ./strength { strength }
 pub type Tabletop {
   pub readonly standing: Standing,
   pub readonly closed_circle: Circle? = none,
-  // The latest loss to another tab, for as long as the player is being told of it.
+  // The latest loss, for as long as the player is being told of it.
   pub readonly loss: Loss? = none,
 }
   claim @closed_circle is none or @standing is :playing(_)
   // Any other method, even one that's added later, leaves the same dice in the same order.
   claim every method except [judge, reopen, follow, begin_anew] { is_same_circle(@pieces(), old @pieces()) }
   // Nor does any other method report a loss, or drop the report of one.
-  claim every method except [follow, begin_anew, dismiss_loss] { @loss == old @loss }
+  claim every method except [follow, begin_anew, report_unreadable_save, dismiss_loss] { @loss == old @loss }
   // No pour makes it another game, even one that replaces Ruby or Sky.
   claim every method except [reopen, follow, begin_anew] { is_same_game(old @pieces(), @pieces()) }
   // Within a game, a finished circle keeps its twelve dice, and never gets weaker.
@@ -162,7 +162,7 @@ pub fn Tabletop.follow(edit self, saved: Progress) -> Bool {
 
   // No poured die goes without a word, and there's no new word unless one went.
   claim if any piece in old @pieces() { is_gone(piece, old @pieces(), @pieces()) } {
-    @loss is not none and @loss == loss_between(old @pieces(), @pieces())
+    @loss is some(:to_another_tab(taken)) and loss_between(old @pieces(), @pieces()) == taken
   } else {
     @loss == old @loss
   }
@@ -174,8 +174,15 @@ pub fn Tabletop.follow(edit self, saved: Progress) -> Bool {
   // Another tab's pour or hint saves the same twelve dice, and is no reason to clear this bench.
   has_same_twelve = @pieces().size == full_circle and standing.pieces() == @pieces()
   if is_behind or has_same_twelve or standing == @standing { return false }
-  self = Tabletop { standing, loss: loss_between(@pieces(), standing.pieces()) else @loss }
+  loss = loss_between(@pieces(), standing.pieces()).map(taken => Loss.to_another_tab(taken))
+  self = Tabletop { standing, loss: loss else @loss }
   true
+}
+
+pub fn Tabletop.report_unreadable_save(edit self) {
+  claim @loss is some(:unreadable_save)
+
+  @loss = :unreadable_save
 }
 
 pub fn Tabletop.dismiss_loss(edit self) {

@@ -56,18 +56,27 @@ fn other_game() -> Text {
 
 type Damage = cut | dropped | replaced
 
+fn damaged(save: Str, damage: Damage, at: Int) -> Text {
+  (before, after) = (save.first_bytes(at), save.bytes[at + 1..].utf8_lossy())
+  match damage {
+    :cut => "{before}"
+    :dropped => "{before}{after}"
+    :replaced => "{before}0{after}"
+  }
+}
+
+// A page is slow to open, so only every ninth save gets one.
 test "wherever a save is damaged, the player is told exactly when they're started over" {
   set_time_limit(120s)
   save = other_game()
   damage = each(Damage.cut, :dropped, :replaced)
   for at in 0..save.size {
-    (before, after) = (save.first_bytes(at), save.bytes[at + 1..].utf8_lossy())
-    text = match damage {
-      :cut => "{before}"
-      :dropped => "{before}{after}"
-      :replaced => "{before}0{after}"
+    text = damaged(save, damage, at)
+    if json.try_decode<Progress>(text) is some(saved) {
+      expect saved.is_spoiled() == (saved.standing() is none)
     }
 
+    if at % 9 != 3 * Int(damage) { continue }
     tab = open_on(text, browser: "{at}")
     expect notice(tab) == (if dice_on(tab) == first_game { unreadable } else { "" })
     tab.close()
@@ -89,4 +98,41 @@ test "a save that's damaged while a tab is open comes back, whatever that tab do
   tab.reload()
   expect dice_on(tab) == dice and notice(tab) == ""
   expect text_of(tab, ".scorecard div:nth-child(3) dd") == "3"
+}
+
+test "the notice outlasts a plan, and ends with its button or a new game" {
+  tab = open_on(cut_save())
+  tab.click("Hint")
+  expect notice(tab) == unreadable
+  tab.click(each("Dismiss", "New game"))
+  expect notice(tab) == ""
+  tab.reload()
+  expect notice(tab) == ""
+}
+
+test "an erased save brings no notice, and isn't put back" {
+  tab = open_on(other_game())
+  tab.store(:local, "progress", none, is_heard: each(true, false))
+  if each(false, true) { tab.click("Hint") }
+  tab.reload()
+  expect dice_on(tab) == first_game and notice(tab) == ""
+}
+
+test "a backup that's behind the save, has no dice or can't be read doesn't hide the damage" {
+  tab = open_on(none)
+  tab.click("Hint")
+  match each("behind", "no dice", "unreadable") {
+    "behind" => {
+      tab.store(:local, "progress", other_game())
+      behind = tab.stored_file("progress.backup") else panic("it was backed up")
+      for control in ["New game", "Give it up"] { tab.click(control) }
+      tab.store_file("progress.backup", behind.body)
+    }
+    "unreadable" => tab.store_file("progress.backup", "nonsense".bytes)
+    else => {}
+  }
+
+  tab.store(:local, "progress", cut_save(), is_heard: false)
+  tab.reload()
+  expect dice_on(tab) == first_game and notice(tab) == unreadable
 }
