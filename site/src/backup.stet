@@ -17,7 +17,9 @@ pub fn Backup.replaces(self, save_stamp: Size, is_save_readable: Bool) -> Bool {
 const file_key = "progress.backup"
 const stamp_key = "progress.stamp"
 
-pub fn stamp_of_save() -> Size { Size.of(Storage.get(:local, stamp_key)?.to_int() else 0) else 0 }
+pub fn stamp_of_save() -> Size {
+  Size.of(Storage.get(:local, stamp_key)?.to_int() else 0) else 0
+}
 
 pub type Answer = found(Backup) | missing | failed
 
@@ -45,7 +47,10 @@ pub action write(progress: Progress) {
   stamp.add_capped(1)
   stamp = max(stamp, Size.of(Clock.now().ms()) else 0)
   _ = Storage.set(:local, stamp_key, "{stamp}")
-  _ = await Storage.set_file(file_key, File([json.encode(Backup { stamp, progress })], "backup.json"))
+  _ = await Storage.set_file(
+    file_key,
+    File([json.encode(Backup { stamp, progress })], "backup.json"),
+  )
 }
 
 pub action erase() {

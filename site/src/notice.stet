@@ -1,4 +1,5 @@
-// Tells the player that another tab has taken dice off the table, or that the save couldn't be read.
+// Tells the player that another tab has taken dice off the table, or that the save couldn't be
+// read.
 import icons { Icon }
 import ./in_play
 import ./presses

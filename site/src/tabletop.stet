@@ -20,9 +20,13 @@ pub type Tabletop {
 }
   claim @closed_circle is none or @standing is :playing(_)
   // Any other method, even one that's added later, leaves the same dice in the same order.
-  claim every method except [judge, reopen, follow, begin_anew] { is_same_circle(@pieces(), old @pieces()) }
+  claim every method except [judge, reopen, follow, begin_anew] {
+    is_same_circle(@pieces(), old @pieces())
+  }
   // Nor does any other method report a loss, or drop the report of one.
-  claim every method except [follow, begin_anew, report_unreadable_save, dismiss_loss] { @loss == old @loss }
+  claim every method except [follow, begin_anew, report_unreadable_save, dismiss_loss] {
+    @loss == old @loss
+  }
   // No pour makes it another game, even one that replaces Ruby or Sky.
   claim every method except [reopen, follow, begin_anew] { is_same_game(old @pieces(), @pieces()) }
   // Within a game, a finished circle keeps its twelve dice, and never gets weaker.
@@ -49,7 +53,11 @@ pub fn Tabletop.resume(saved: Progress) -> Tabletop {
 pub fn Tabletop.reopen(edit self, saved: Progress) -> Bool {
   claim if saved.circle() is some(circle) { is_same_circle(@pieces(), circle.pieces) }
   claim if saved.standing() is some(standing) { @pieces() == standing.pieces() }
-  claim result or identical(self, old self)
+  claim if result {
+    saved.standing() == @standing and @closed_circle is none
+  } else {
+    identical(self, old self)
+  }
 
   standing = saved.standing() else return false
   if standing.pieces() == @pieces() { return false }

@@ -31,7 +31,8 @@ test "if two tabs fill the same seat at once, both go on with the die that was s
   first.move_on()
   expect not first.follow(saved)
   expect second.follow(saved)
-  expect second.loss is some(:to_another_tab(taken)) and taken.oldest.die.faces == [1, 4, 4, 4, 4, 4]
+  expect second.loss is some(:to_another_tab(taken))
+    and taken.oldest.die.faces == [1, 4, 4, 4, 4, 4]
   second.dismiss_loss()
   expect second == first
 }
