@@ -34,6 +34,8 @@ Each of these slips was made in a scratch copy of progress.stet. `stet prove` pa
 
 **Three bugs found.** The code is the same as in the review above, and this one looked where that one didn't. All of it was on the built page, in Chromium.
 
+All three have since been fixed, with the hidden headline below and the first review's third question.
+
 ### Bugs, worst first
 
 1. **If the browser is killed, the latest dice are lost without a word.**
