@@ -3,7 +3,7 @@
 import assert from "node:assert/strict";
 import { test } from "node:test";
 import { withBrowser } from "./support/chromium.mjs";
-import { crashAndReopen } from "./support/crashes.mjs";
+import { crashAndReopen, expectBack } from "./support/crashes.mjs";
 import { click, finishedSave, openGame, pour, storeSave, textOf } from "./support/game.mjs";
 
 test("a browser that never had the game keeps seven dice", () => withBrowser(async (browser) => {
@@ -47,4 +47,26 @@ test("an older save keeps its stronger circle, and then its new game", () => wit
   const { headline, scorecard } = await crashAndReopen(browser);
   assert.equal(headline, "Pour a die that beats Ruby and loses to Sky");
   assert.equal(scorecard, "0 0 12 81");
+}));
+
+test("a new Ruby outlasts a crash, and then a save that's cut short", () => withBrowser(async (browser) => {
+  await browser.start();
+  await storeSave(browser, finishedSave);
+  await browser.quit();
+  await browser.start();
+  await openGame(browser);
+  await click(browser, "Ruby");
+  await click(browser, "Pour Ruby again");
+  await pour(browser, [1, 2, 2, 2, 7]);
+  await click(browser, "See the whole circle");
+
+  const game = await crashAndReopen(browser);
+  assert.equal(game.headline, "12 dice, and none of them is the best");
+  assert.equal(game.scorecard, "11 0 12 36");
+  const save = await browser.run(() => localStorage.getItem("progress"));
+  assert.deepEqual(JSON.parse(save).dealt_ruby, { faces: [2, 2, 2, 3, 6, 6] });
+
+  await storeSave(browser, save.slice(0, -1));
+  await openGame(browser);
+  await expectBack(browser, game);
 }));

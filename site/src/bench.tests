@@ -65,3 +65,16 @@ test "a key that's held down counts as one press" {
   tab.key_up("space")
   expect text_of(tab, "#pour") == "Turn the die" and text_of(tab, ".caption") == "to pour on face 1"
 }
+
+test "five presses before a pip lands leave all 21 to the sixth face" {
+  tab = open_game()
+  tab.press("space")
+  for _ in 0..5 { tab.press("space") }
+  expect pips_left(tab) == 21 and text_of(tab, "#pour") == "The sixth face gets the rest"
+  let_pips_land(tab, 21)
+  expect text_of(tab, "#pour") == "Setting…"
+  wait(1s)
+  expect text_of(tab, "#pour") == "Try again" and text_of(tab, ".tray li") == "0 0 0 0 0 21"
+  expect text_of(tab, ".brief p") == "It loses to Ruby 6–30, and loses to Sky 6–30."
+  expect text_of(tab, ".coach") == "That was 12 pips away from a die that works."
+}

@@ -1,4 +1,4 @@
-import test_tabs
+import test_tabs { BrowserTab }
 import ./player { open_game, open_game_with_sound, pour, text_of }
 
 with test_tabs
@@ -27,3 +27,22 @@ test "nothing pours behind the help" {
   tab.press("space")
   expect not tab.is_visible("Got it") and text_of(tab, "#pour") == "Pour"
 }
+
+test "during a pour, Sound is the only control here that can be used" {
+  tab = open_game()
+  locked = ["Gentle", "Steady", "Brisk", "New game", "How to play"]
+  expect locked.all(control => tab.is_enabled(control))
+  tab.press("space")
+  expect locked.all(control => tab.is_disabled(control)) and tab.is_enabled("Sound")
+}
+
+test "the pace is shared by tabs, and outlasts a new game" {
+  (first, second) = (open_game(), open_game())
+  expect pace_in(second) == "Steady"
+  first.click("Brisk")
+  expect pace_in(first) == "Brisk" and pace_in(second) == "Brisk"
+  second.click("New game")
+  expect pace_in(first) == "Brisk" and pace_in(second) == "Brisk"
+}
+
+fn pace_in(tab: BrowserTab) -> Text { text_of(tab, ".segmented [aria-pressed=true]") }

@@ -46,6 +46,24 @@ test "each die of a saved circle is offered, with its count, or says why it isn'
   }
 }
 
+test "a die's dialog offers no other pour while one is being poured again, and leaves the plan" {
+  tab = open_finale()
+  expect text_of(tab, ".offer, .duel h3")
+    == "Choose any die in the circle. Take Ember, and Pearl beats it"
+  expect text_of(tab, ".duel dt, .duel dd") == "Pearl 10 Ember 6 Ties 20"
+  choose_to_pour_again(tab, "Mint")
+  expect tab.has_text(css(".circle-so-far"), "Wider wins make it stronger.")
+
+  tab.click("Hint")
+  choose(tab, "Sky")
+  expect text_of(tab, "dialog h3") == "Take Sky, and Cobalt beats it"
+  expect text_of(tab, "dialog dt, dialog dd") == "Cobalt 17 Sky 16 Ties 3"
+  expect text_of(tab, "dialog button") == "Roll 3,600 times Back to the funnel"
+  tab.click("Back to the funnel")
+  expect tab.texts(css(".tray span")).sorted().join(" ") == "2 2 3 4 5 5"
+  expect text_of(tab, ".forecast p:last-child") == "Twin of Rose"
+}
+
 test "a die that works takes the old one's color and seat, and is saved at once" {
   set_time_limit(120s)
   tab = open_finale(has_places: each(true, false))
@@ -183,6 +201,19 @@ test "the same die can be poured again and again" {
   expect text_of(tab, ".brief p").starts_with("Old Mint: 2 2 2 3 3 9. Strength to pass: 40.")
   pour(tab, [3, 3, 3, 3, 3])
   expect text_of(tab, ".brief h2") == "Stronger: from 40 to 44!"
+}
+
+test "a die that has been replaced is no longer a twin, and is only no stronger" {
+  set_time_limit(120s)
+  tab = open_finale()
+  strengthen(tab, 32, [("Mint", [2, 2, 2, 3, 3], 40)])
+  choose_to_pour_again(tab, "Mint")
+  pour(tab, [2, 2, 2, 5, 5])
+  expect text_of(tab, ".brief h2") == "That keeps the circle, but makes it no stronger."
+  expect text_of(tab, ".coach") == "That was 4 pips away from a die that works."
+  tab.click("Plan it first")
+  expect text_of(tab, ".forecast p") == "Beat Cobalt Yes 12–9 Lose to Jade Yes 12–15 Strength 32"
+  expect text_of(tab, ".coach") == "This plan keeps the circle, but makes it no stronger."
 }
 
 test "a new Ruby takes the old one's seat, and is saved at once" {

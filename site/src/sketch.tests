@@ -21,6 +21,16 @@ test "a plan is tried out in the grids, and closes nothing until it's poured" {
   expect text_of(tab, ".tray span") == "0 0 0 0 0 0"
 }
 
+test "a pip that's put back on its own face leaves the plan as it was" {
+  tab = open_game()
+  tab.click("Plan it first")
+  tab.click("Face 3, 3 pips")
+  expect text_of(tab, ".coach") == "Now choose the face to put that pip on."
+  tab.click("Face 3, 3 pips")
+  expect text_of(tab, ".tray span") == "1 2 3 4 5 6"
+  expect text_of(tab, ".coach") == "To move a pip, choose its face and then another."
+}
+
 test "a blank face has no pip to give, and a pip that's in the hand at a pour goes back" {
   tab = open_game()
   tab.click("Plan it first")

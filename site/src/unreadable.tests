@@ -39,6 +39,16 @@ test "a save that's cut short brings a notice, which goes as a pour starts" {
   expect dice_on(tab).size == 3 and notice(tab) == ""
 }
 
+test "the notice comes each time that the page opens, until play has replaced the save" {
+  tab = open_on(cut_save())
+  tab.click("Dismiss")
+  tab.reload()
+  expect notice(tab) == unreadable
+  tab.click("Hint")
+  tab.reload()
+  expect notice(tab) == "" and text_of(tab, ".scorecard dd") == "0 1 – –"
+}
+
 test "no save brings no notice, and nor does one with only a scorecard" {
   tab = open_on(none)
   expect dice_on(tab) == first_game and notice(tab) == ""
@@ -87,6 +97,22 @@ test "dice that can be read but make no game bring the notice, and keep their re
   tab = open_on(json.encode(Progress { history: first_rivals.reversed(), longest_circle: 9 }))
   expect dice_on(tab) == first_game and notice(tab) == unreadable
   expect text_of(tab, ".scorecard dd") == "0 0 9 –"
+
+  // A hint is counted on that save, and doesn't replace it.
+  tab.click("Hint")
+  tab.reload()
+  expect notice(tab) == unreadable and text_of(tab, ".scorecard dd") == "0 1 9 –"
+}
+
+test "a save that loses its rivals is put back, unless an open tab has backed it up as it is" {
+  tab = open_on(other_game())
+  dice = dice_on(tab)
+  is_heard = each(true, false)
+  spoiled = json.encode(Progress { history: first_rivals.reversed() })
+  tab.store(:local, "progress", spoiled, is_heard: is_heard)
+  expect dice_on(tab) == dice
+  tab.reload()
+  expect (dice_on(tab), notice(tab)) == if is_heard { (first_game, unreadable) } else { (dice, "") }
 }
 
 test "a save that's damaged while a tab is open comes back, whatever that tab does next" {
