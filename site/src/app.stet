@@ -12,6 +12,7 @@ import ./masthead { Masthead }
 import ./modal { Modal }
 import ./new_game
 import ./notice { Notice }
+import ./opening { Opening }
 import ./pour { Pour }
 import ./presses
 import ./ring { Ring }
@@ -49,7 +50,11 @@ claim never uses new_game.ask except [Masthead, Finale]
 claim before Tabletop.begin_anew(_, _) { saves.begin_game returned true }
 
 // A save is only called unreadable if the page opened on it, and couldn't put it back.
-claim before Tabletop.report_unreadable_save(_) { saves.recover returned false }
+claim before Tabletop.report_unreadable_save(_) {
+  any saves.inspect() returned found {
+    saves.recover(found) returned _ and Opening.has_lost_game(found) returned true
+  }
+}
 
 // Short of a new game, the player is told of a loss until they dismiss it or start a pour.
 claim never uses Tabletop.dismiss_loss except [Notice, game.start_pour]

@@ -9,11 +9,6 @@ import ./progress { Progress }
 pub data Backup { stamp: Size, progress: Progress }
 Backup is Json { is_saved = true }
 
-// A backup that's behind is never used, since it may be of a game that was given up.
-pub fn Backup.replaces(self, save_stamp: Size, is_save_readable: Bool) -> Bool {
-  @stamp > save_stamp or (@stamp == save_stamp and not is_save_readable)
-}
-
 const file_key = "progress.backup"
 const stamp_key = "progress.stamp"
 

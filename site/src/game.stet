@@ -156,19 +156,17 @@ pub fn begin_anew(given_up: Circle?) -> Bool {
   true
 }
 
-// What a crash took comes back a moment after the page opens. Another tab may be the one to put it
-// back, so none is followed, or blamed, until then.
-var has_opened = false
-
+// What a crash took comes back a moment after the page opens.
 task finish_opening {
-  is_sound = await saves.recover()
+  opening = await saves.inspect()
+  saves.recover(opening)
   if in_play.reopen() { clear_bench() }
-  if not is_sound { in_play.report_unreadable_save() }
-  @has_opened = true
+  if opening.has_lost_game() { in_play.report_unreadable_save() }
 }
 
+// Another tab may be the one to put that back, so none is followed, or blamed, until then.
 task follow_other_tabs {
-  run while @has_opened
+  run while not saves.is_opening
   restart on saves.outside_changes
 
   if in_play.follow_save() { clear_bench() }

@@ -4,6 +4,7 @@ import storage
 import ./backup
 import ./circle { Circle }
 import ./die { Die }
+import ./opening { Opening }
 import ./progress { Progress }
 import ./stream { Pace }
 
@@ -21,53 +22,58 @@ live settings_slot = storage.slot("settings", Settings {})
 pub live progress = @progress_slot.value
 pub live settings = @settings_slot.value
 
-// Until the backup has been read, it may be all that's left of a game.
-var may_replace_backup = false
+// A save is unreadable if it's garbled, so that its text doesn't decode, or spoiled, so that it
+// decodes but holds no game. The player is told of both alike. But a spoiled save still has its
+// scorecard, so once the page is open it's counted on and backed up like any other.
+live is_garbled = @progress_slot.is_unreadable
 
-// The last that this tab could read, unless it's been erased since.
-var last_readable: Progress? = none
+// Until the backup has been read, it may be all that's left of a game, so it isn't replaced.
+pub var is_opening = true
 
-// Puts back what a crash took, or a save that can't be read. Returns false if the page opened on
-// such a save, and there's no game to put in its place.
-pub fn recover() -> Bool {
-  is_readable = not (@progress_slot.is_unreadable or @progress.is_spoiled())
-  opened_at = backup.stamp_of_save()
-  answer = await backup.read()
-  @may_replace_backup = true
+// The last save that this tab could decode, unless it's been erased since.
+var last_decoded: Progress? = none
 
-  // A later try may work, so it's left alone until the player goes on without it.
-  if answer is :failed { return is_readable }
+// This changes nothing. `recover` acts on what it finds.
+pub fn inspect() -> Opening {
+  is_save_unreadable = @is_garbled or @progress.is_spoiled()
+  save_stamp = backup.stamp_of_save()
+  Opening { is_save_unreadable, save_stamp, backup: await backup.read() }
+}
 
-  // Another tab may have put it back first, and gone on from there.
+// Puts back what a crash took, or a save that can't be read.
+pub fn recover(opening: Opening) {
+  @is_opening = false
+
+  // A later try may read the backup, so it's left alone until the player goes on without it.
+  if opening.backup is :failed { return }
+
   @progress_slot.read_again()
-  if answer is :found(latest) and latest.replaces(backup.stamp_of_save(), is_readable) {
-    @progress_slot.set(latest.progress)
-  }
-
+  if opening.save_to_put_back(backup.stamp_of_save()) is some(saved) { @progress_slot.set(saved) }
   update_backup()
-  if is_readable { return true }
-  :found(latest) = answer else return false
-  latest.replaces(opened_at, is_readable) and latest.progress.standing() is not none
 }
 
 // This goes by the save itself, so it covers a tab that has closed or runs an older build.
 task back_up_each_save {
   restart on @progress_slot.found
 
-  if not @progress_slot.is_unreadable { @last_readable = @progress_slot.found }
+  if not @is_garbled { @last_decoded = @progress_slot.found }
   update_backup()
 }
 
 fn update_backup() {
-  if not @may_replace_backup or @progress_slot.has_failed or @progress_slot.is_unreadable { return }
+  if @is_opening or @progress_slot.has_failed or @is_garbled { return }
   if @progress_slot.found is some(saved) { backup.write(saved) } else { backup.erase() }
 }
 
-pub fn count(pours: Size = 0, hints: Size = 0) {
-  // Counted from nothing, an unreadable save would become a sound one with no dice, and the next
-  // page would start over without a word.
+// A change to a garbled save starts from nothing. A count would then make it a sound one with no
+// dice, and the next page would start over without a word. A circle or a new game brings its dice.
+fn mend_if_garbled() {
   @progress_slot.read_again()
-  if @progress_slot.is_unreadable and @last_readable is some(saved) { @progress_slot.set(saved) }
+  if @is_garbled and @last_decoded is some(saved) { @progress_slot.set(saved) }
+}
+
+pub fn count(pours: Size = 0, hints: Size = 0) {
+  mend_if_garbled()
   @progress_slot.change(it => it.count(pours, hints))
 }
 
