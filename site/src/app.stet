@@ -97,7 +97,7 @@ view Page() {
 }
 
 view Workshop(challenge: Challenge) {
-  <main class="workshop" class.pouring-again={challenge.repour is not none}>
+  <main class="workshop" class.pouring-again={challenge.aim is :strengthen(_)}>
     <Brief challenge={challenge}/>
     <Bench challenge={challenge}/>
     <Goals challenge={challenge}/>
@@ -107,6 +107,7 @@ view Workshop(challenge: Challenge) {
 
 view CircleSoFar(challenge: Challenge) {
   var chosen: Link? = none
+  live is_open = challenge.aim is :widen(_) and game.closed_circle is none
 
   fn close_duel() {
     @chosen = none
@@ -117,24 +118,17 @@ view CircleSoFar(challenge: Challenge) {
     <h3>"Your circle"</h3>
     <p>
       "Each die beats the one that it points to: it rolls higher more often than lower. "
-      if challenge.repour is none {
-        "Can you grow the circle to {full_circle}?"
-      } else {
-        "Wider wins make it stronger."
+      match challenge.aim {
+        :widen(_) => "Can you grow the circle to {full_circle}?"
+        :strengthen(_) => "Wider wins make it stronger."
       }
     </p>
     <Ring
       pieces={game.pieces}
-      current={challenge.repour?.old_piece().color}
+      missing={if @is_open { challenge.color_to_pour() } else { none }}
+      current={if challenge.aim is :strengthen(repour) { repour.old_piece().color } else { none }}
       is_locked={game.is_pouring}
       on.choose={@chosen = value}
-      missing={
-        if game.closed_circle is none and challenge.repour is none {
-          challenge.new_color()
-        } else {
-          none
-        }
-      }
     />
     <p class="tip">"Choose a die to roll it against the one that beats it."</p>
     <Scorecard/>

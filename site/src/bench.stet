@@ -12,7 +12,7 @@ import ./tray { Tray }
 
 pub view Bench(challenge: Challenge) {
   <div
-    class="bench color-{challenge.new_color().name}"
+    class="bench color-{challenge.color_to_pour().name}"
     class.planning={sketch.planned is not none}
     role="presentation"
     on.click={presses.return_focus(event)}
@@ -63,7 +63,7 @@ pub view Aids(challenge: Challenge) {
     } else if game.phase == :ready and sketch.planned is not none {
       <button on.click={sketch.clear()}><Icon name={icons.eraser}/>"Drop the plan"</button>
     } else {
-      <button disabled={not game.is_between_pours} on.click={game.begin_plan(challenge)}>
+      <button disabled={not game.is_between_pours} on.click={game.begin_plan()}>
         <Icon name={icons.pencil}/>"Plan it first"
       </button>
     }
@@ -73,12 +73,9 @@ pub view Aids(challenge: Challenge) {
     >
       <Icon name={icons.lightbulb}/>"Hint"
     </button>
-    if challenge.repour is not none {
-      <button
-        disabled={not game.is_between_pours}
-        on.click={game.keep_old_die(challenge.new_color())}
-      >
-        "Keep the old {challenge.new_color().title}"
+    if challenge.aim is :strengthen(repour) {
+      <button disabled={not game.is_between_pours} on.click={game.keep_old_die()}>
+        "Keep the old {repour.old_piece().name()}"
       </button>
     }
   </div>

@@ -18,17 +18,18 @@ pub view Brief(challenge: Challenge) {
       </h2>
       <p>
         chances = "{challenge.answers.size} of the {catalog.dice.size} possible dice"
-        if challenge.repour is some(repour) {
-          <span>
-            "Old "
-            <Name color={challenge.new_color()}/> ": "
-            <b>{repour.old_piece().die.sorted().spelled()}</b>
-            ". Strength to pass: " <b>{repour.strength_to_pass()}</b> "."
-          </span>
-          " "
-          <span>"{chances} would work."</span>
-        } else {
-          "{chances} would close this circle."
+        match challenge.aim {
+          :widen(_) => "{chances} would close this circle."
+          :strengthen(repour) => {
+            <span>
+              "Old "
+              <Name color={repour.old_piece().color}/> ": "
+              <b>{repour.old_piece().die.sorted().spelled()}</b>
+              ". Strength to pass: " <b>{repour.strength_to_pass()}</b> "."
+            </span>
+            " "
+            <span>"{chances} would work."</span>
+          }
         }
       </p>
     }
@@ -38,14 +39,14 @@ pub view Brief(challenge: Challenge) {
 view Verdict(challenge: Challenge, die: Die) {
   <h2>
     if game.closed_circle is some(circle) {
-      if challenge.repour is some(repour) {
+      if challenge.aim is :strengthen(repour) {
         "Stronger: from {repour.strength_to_pass()} to {strength(circle.pieces)}!"
       } else {
         "You’ve closed a circle of {circle.pieces.size}!"
       }
     } else if challenge.twin_of(die) is some(twin) {
       "That’s " <Name color={twin.color}/> " again. The circle needs a new die."
-    } else if challenge.repour?.strength_with(die) is not none {
+    } else if challenge.aim is :strengthen(repour) and repour.strength_with(die) is not none {
       "That keeps the circle, but makes it no stronger."
     } else {
       "That one doesn’t close the circle."

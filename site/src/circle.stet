@@ -1,6 +1,6 @@
-// Circles of dice, and the challenges that are made by opening one up.
-import ./catalog { catalog }
-import ./die { Die, twins_fare_alike }
+// Circles of dice, and the challenges that make one wider or stronger.
+import ./die { Die }
+import ./gap { Gap, closes, is_chain }
 import ./piece { Color, Piece }
 import ./repour { Repour, would_work }
 import ./strength { strength }
@@ -8,24 +8,15 @@ import ./strength { strength }
 // The game is won when the circle has as many dice as a clock has hours.
 pub const full_circle = 12
 
-// A chain of dice that one more would close into a circle. When a die is poured again, the chain is
-// the whole finished circle, and the old die stays in it until a new one works.
-pub type Challenge {
-  pub readonly chain: List<Piece>,
-  pub readonly repour: Repour? = none,
-  pub readonly answers: List<Die>,
-}
-  claim @chain.size >= 2 and is_chain(@chain) and all_differ(@chain)
-  claim if @repour is some(repour) {
-    @chain == repour.circle.pieces
-  } else {
-    @chain.size < full_circle
-  }
+// A new die widens the circle. Once there are twelve, a die that's poured again strengthens it.
+pub type Aim = widen(Gap) | strengthen(Repour)
+
+pub type Challenge { pub readonly aim: Aim, pub readonly answers: List<Die> }
   // A challenge is set only if some die can meet it.
-  claim @answers.size > 0 and every answer in @answers { meets(@chain, @repour, answer) }
+  claim @answers.size > 0 and every answer in @answers { meets(@aim, answer) }
   // Every die that meets it is among the answers.
   claim every die: Die {
-    if meets(@chain, @repour, die) { @answers.has(die.sorted()) }
+    if meets(@aim, die) { @answers.has(die.sorted()) }
   }
 
 pub type Circle { pub readonly pieces: List<Piece> }
@@ -33,21 +24,11 @@ pub type Circle { pub readonly pieces: List<Piece> }
   claim every at in 1..@pieces.size { @pieces[at - 1].die.beats(@pieces[at].die) }
   claim @pieces[@pieces.size - 1].die.beats(@pieces[0].die)
   claim all_differ(@pieces)
-  // The die that closed it comes last.
+  // The newest color comes last, whichever die was poured most recently.
   claim Int(@pieces[@pieces.size - 1].color) == @pieces.size - 1
 
-fn is_chain(pieces: [Piece]) -> Bool {
-  claim result == every at in 1..pieces.size { pieces[at - 1].die.beats(pieces[at].die) }
-
-  for at in 1..pieces.size {
-    if not pieces[at - 1].die.beats(pieces[at].die) { return false }
-  }
-
-  true
-}
-
 // No two are twins or share a color. No color is skipped either, so the next one is always free.
-fn all_differ(pieces: [Piece]) -> Bool {
+pub fn all_differ(pieces: [Piece]) -> Bool {
   claim result == every later in 0..pieces.size {
     Int(pieces[later].color) < pieces.size and every earlier in 0..later {
       pieces[earlier].color != pieces[later].color
@@ -71,53 +52,26 @@ proof fn still_differ(pieces: [Piece], seat: Int, die: Die) {
   claim all_differ(pieces.with_item_at(seat, pieces[seat].poured_again(die)))
 }
 
-fn closes(chain: [Piece], die: Die) -> Bool {
-  require chain.size > 0
-
-  die.beats(chain[0].die)
-    and chain[chain.size - 1].die.beats(die)
-    and not chain.any(piece => piece.die.is_twin_of(die))
-}
-
-spec fn meets(chain: [Piece], repour: Repour?, die: Die) -> Bool {
-  require chain.size > 0
-
-  if repour is some(again) {
-    would_work(again.circle.pieces, again.seat, die)
-  } else {
-    closes(chain, die)
+spec fn meets(aim: Aim, die: Die) -> Bool {
+  match aim {
+    :widen(gap) => closes(gap.chain, die)
+    :strengthen(repour) => would_work(repour.circle.pieces, repour.seat, die)
   }
 }
 
-// A search of the catalog misses no answer.
-proof fn catalog_has_answer(chain: [Piece], die: Die) {
-  require chain.size > 0 and closes(chain, die)
-  claim catalog.dice.has(die.sorted()) and closes(chain, die.sorted())
-
-  twins_fare_alike(die, die.sorted(), chain[0].die)
-  twins_fare_alike(die, die.sorted(), chain[chain.size - 1].die)
-}
-
+// The challenge of closing this chain, which is set exactly when some die would close it.
 pub fn Challenge.of(chain: [Piece]) -> Challenge? {
   claim (result is not none)
     == (2 <= chain.size < full_circle
       and is_chain(chain)
       and all_differ(chain)
       and any die: Die { closes(chain, die) })
-  claim if result is some(challenge) { challenge.chain == chain and challenge.repour is none }
+  claim if result is some(challenge) { challenge.aim is :widen(gap) and gap.chain == chain }
 
-  if not (2 <= chain.size < full_circle and is_chain(chain) and all_differ(chain)) { return none }
-  prove every die: Die {
-    if closes(chain, die) {
-      catalog.dice.has(die.sorted()) and closes(chain, die.sorted())
-    }
-  } by {
-    catalog_has_answer(chain, die)
-  }
-
-  answers = catalog.dice.filter(die => closes(chain, die))
+  gap = try Gap.of(chain)
+  answers = gap.answers()
   if answers.is_empty() { return none }
-  Challenge { chain, answers }
+  Challenge { aim: :widen(gap), answers }
 }
 
 // The challenge of pouring this die again, which is set exactly when some die would work.
@@ -128,7 +82,7 @@ pub fn Challenge.again(circle: Circle, color: Color) -> Challenge? {
     })
 
   claim if result is some(challenge) {
-    challenge.repour is some(repour)
+    challenge.aim is :strengthen(repour)
       and repour.circle == circle
       and repour.old_piece().color == color
   }
@@ -138,7 +92,7 @@ pub fn Challenge.again(circle: Circle, color: Color) -> Challenge? {
   if answers.is_empty() { return none }
   prove circle.pieces[repour.seat].color == color
     and would_work(circle.pieces, repour.seat, answers[0])
-  Challenge { chain: circle.pieces, repour, answers }
+  Challenge { aim: :strengthen(repour), answers }
 }
 
 // The dice that can be poured again.
@@ -150,51 +104,83 @@ pub fn Circle.offers(self) -> List<Color> {
   Color.all.filter(color => Challenge.again(self, color) is not none)
 }
 
-pub fn Challenge.to_beat(self) -> Piece { @repour?.to_beat() else @chain[0] }
+// The dice on the table. One that's being poured again stays among them until a new one works.
+pub fn Challenge.pieces(self) -> [Piece] {
+  claim result.size >= 2 and is_chain(result) and all_differ(result)
 
-pub fn Challenge.to_lose_to(self) -> Piece { @repour?.to_lose_to() else @chain[@chain.size - 1] }
-
-pub fn Challenge.circle_size(self) -> Int {
-  if @repour is none { @chain.size + 1 } else { @chain.size }
+  match @aim {
+    :widen(gap) => gap.chain
+    :strengthen(repour) => repour.circle.pieces
+  }
 }
 
-pub fn Challenge.new_color(self) -> Color { @repour?.old_piece().color else Color.all[@chain.size] }
+pub fn Challenge.to_beat(self) -> Piece {
+  match @aim {
+    :widen(gap) => gap.to_beat()
+    :strengthen(repour) => repour.to_beat()
+  }
+}
+
+pub fn Challenge.to_lose_to(self) -> Piece {
+  match @aim {
+    :widen(gap) => gap.to_lose_to()
+    :strengthen(repour) => repour.to_lose_to()
+  }
+}
+
+// How many dice the circle has once the challenge is met.
+pub fn Challenge.circle_size(self) -> Int {
+  match @aim {
+    :widen(gap) => gap.chain.size + 1
+    :strengthen(_) => full_circle
+  }
+}
+
+pub fn Challenge.color_to_pour(self) -> Color {
+  match @aim {
+    :widen(gap) => gap.new_color()
+    :strengthen(repour) => repour.old_piece().color
+  }
+}
 
 pub fn Challenge.twin_of(self, die: Die) -> Piece? {
-  claim if result is some(twin) { @chain.has(twin) }
-  claim every piece in @chain {
+  claim if result is some(twin) { @pieces().has(twin) }
+  claim every piece in @pieces() {
     (result?.color == piece.color) == is_permutation(piece.die.faces, die.faces)
   }
 
-  @chain.first_where(piece => piece.die.is_twin_of(die))
+  @pieces().first_where(piece => piece.die.is_twin_of(die))
 }
 
 // Returns none if this die doesn't meet the challenge.
 pub fn Challenge.close_with(self, die: Die) -> Circle? {
-  spec is_new = every piece in @chain { not is_permutation(piece.die.faces, die.faces) }
-  claim if @repour is some(repour) {
-    (result is not none) == would_work(@chain, repour.seat, die)
-  } else {
-    (result is not none) == (die.beats(@to_beat().die) and @to_lose_to().die.beats(die) and is_new)
+  spec before = @pieces()
+  spec is_new = every piece in before { not is_permutation(piece.die.faces, die.faces) }
+  claim (result is not none) == match @aim {
+    :widen(_) => die.beats(@to_beat().die) and @to_lose_to().die.beats(die) and is_new
+    :strengthen(repour) => would_work(before, repour.seat, die)
   }
 
   claim if result is some(circle) {
-    if @repour is some(repour) {
-      circle.pieces == @chain.with_item_at(repour.seat, @chain[repour.seat].poured_again(die))
-        and strength(circle.pieces) > strength(@chain)
-    } else {
-      circle.pieces == @chain + [Piece { color: @new_color(), die }]
+    match @aim {
+      :widen(gap) => circle.pieces == before + [Piece { color: gap.new_color(), die }]
+      :strengthen(repour) => circle.pieces
+          == before.with_item_at(repour.seat, before[repour.seat].poured_again(die))
+        and strength(circle.pieces) > strength(before)
     }
   }
 
-  if @repour is some(repour) {
-    if not repour.accepts(die) { return none }
-    proof still_differ(@chain, repour.seat, die)
-    return Circle { pieces: repour.pieces_with(die) }
+  match @aim {
+    :widen(gap) => {
+      if not closes(gap.chain, die) { return none }
+      Circle { pieces: gap.pieces_with(die) }
+    }
+    :strengthen(repour) => {
+      if not repour.accepts(die) { return none }
+      proof still_differ(repour.circle.pieces, repour.seat, die)
+      Circle { pieces: repour.pieces_with(die) }
+    }
   }
-
-  if not closes(@chain, die) { return none }
-  Circle { pieces: @chain + [Piece { color: @new_color(), die }] }
 }
 
 // Nobody is ever left pouring for a die that doesn't exist.
@@ -214,7 +200,7 @@ pub fn Circle.openings(self) -> List<Challenge> {
   claim result == range_list(0, @pieces.size)
     .filter_map(seat => Challenge.of(@pieces[seat..] + @pieces[..seat]))
   claim every opening in result {
-    any seat in 0..@pieces.size { opening.chain == @pieces[seat..] + @pieces[..seat] }
+    any seat in 0..@pieces.size { opening.pieces() == @pieces[seat..] + @pieces[..seat] }
   }
 
   claim every seat in 0..@pieces.size {

@@ -27,7 +27,7 @@ expect Challenge.of([ruby]) is none
 
 test "a circle opens between any two neighbors, and keeps its order" {
   circle = first_challenge().close_with(steady) else panic("it closes")
-  names = circle.openings().map(opening => opening.chain.map(piece => piece.name()).join(" "))
+  names = circle.openings().map(opening => opening.pieces().map(piece => piece.name()).join(" "))
   expect names == ["Ruby Sky Honey", "Sky Honey Ruby", "Honey Ruby Sky"]
 }
 

@@ -33,12 +33,15 @@ fn about_plan(challenge: Challenge, plan: Die) -> Text {
   if game.has_working_plan { return "This plan works. Now pour it!" }
   if challenge.twin_of(plan) is some(twin) {
     // A plan begins as the old die, so that's no mistake.
-    if twin.color == challenge.new_color() { return "That’s the old {twin.name()}. {how_to_move}" }
+    if twin.color == challenge.color_to_pour() {
+      return "That’s the old {twin.name()}. {how_to_move}"
+    }
+
     return "That’s {twin.name()} again, and the circle needs a new die."
   }
 
   move = sketch.hinted else {
-    keeps_circle = challenge.repour?.strength_with(plan) is not none
+    keeps_circle = challenge.aim is :strengthen(repour) and repour.strength_with(plan) is not none
     return if keeps_circle {
       "This plan keeps the circle, but makes it no stronger."
     } else {

@@ -26,6 +26,9 @@ pub live pieces: List<Piece> = in_play.now.pieces()
 pub live is_pouring = @phase == :pouring
 pub live poured = @stream.pour.finished_die()
 
+// The die that was chosen to be poured again, until the player goes back to the whole circle.
+live old_piece = @standing.repour()?.old_piece()
+
 // The verdict on show is always that of the die on the bench.
 tested claim @closed_circle == circle_closed_by(@poured)
 
@@ -59,7 +62,7 @@ pub fn press() {
     :ready => start_pour(challenge)
     :pouring => turn_die()
     :setting => return
-    :judged => move_on(challenge)
+    :judged => move_on()
   }
 }
 
@@ -113,11 +116,11 @@ fn finish_die() {
   }
 }
 
-fn move_on(challenge: Challenge) {
+fn move_on() {
   if @closed_circle is none { return refill_funnel() }
+  came_from = @old_piece?.color
   in_play.move_on()
-  clear_bench()
-  @came_back_from = challenge.repour?.old_piece().color
+  clear_bench(came_back_from: came_from)
 }
 
 pub fn pour_again(color: Color) {
@@ -125,20 +128,20 @@ pub fn pour_again(color: Color) {
   clear_bench()
 }
 
-pub fn keep_old_die(color: Color) {
+pub fn keep_old_die() {
+  came_from = @old_piece?.color
   in_play.keep_old_die()
-  clear_bench()
-  @came_back_from = color
+  clear_bench(came_back_from: came_from)
 }
 
 // After a miss, a new plan begins as the die that missed.
-pub fn begin_plan(challenge: Challenge) {
-  sketch.begin(@poured else challenge.repour?.old_piece().die.sorted() else ordinary)
+pub fn begin_plan() {
+  sketch.begin(@poured else @old_piece?.die.sorted() else ordinary)
   refill_funnel()
 }
 
 pub fn take_hint(challenge: Challenge) {
-  begin_plan(challenge)
+  begin_plan()
   sketch.follow_hint(challenge)
   saves.count(hints: 1)
 }
@@ -172,8 +175,8 @@ task follow_other_tabs {
   if in_play.follow_save() { clear_bench() }
 }
 
-fn clear_bench() {
-  @came_back_from = none
+fn clear_bench(came_back_from: Color? = none) {
+  @came_back_from = came_back_from
   sketch.clear()
   refill_funnel()
 }

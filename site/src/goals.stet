@@ -14,13 +14,13 @@ pub view Goals(challenge: Challenge) {
     <Goal
       verb="Beat"
       rival={@weaker}
-      color={challenge.new_color()}
+      color={challenge.color_to_pour()}
       is_met={game.die_on_show.map(die => die.beats(@weaker.die))}
     />
     <Goal
       verb="Lose to"
       rival={@stronger}
-      color={challenge.new_color()}
+      color={challenge.color_to_pour()}
       is_met={game.die_on_show.map(die => @stronger.die.beats(die))}
     />
   </div>

@@ -4,15 +4,20 @@ import ./catalog { catalog }
 import ./circle { Challenge, Circle, full_circle, opens_wherever_there_is_room }
 import ./die { Die }
 import ./piece { Piece }
+import ./repour { Repour }
 import ./strength { strength }
 
 pub type Standing = playing(Challenge) | finished(Circle)
 
 pub fn Standing.pieces(self) -> [Piece] {
   match self {
-    :playing(challenge) => challenge.chain
+    :playing(challenge) => challenge.pieces()
     :finished(circle) => circle.pieces
   }
+}
+
+pub fn Standing.repour(self) -> Repour? {
+  if self is :playing(challenge) and challenge.aim is :strengthen(repour) { repour } else { none }
 }
 
 // A game is known by the two dice that it was dealt, since a new game never repeats them. They may
@@ -28,7 +33,7 @@ pub fn is_same_game(earlier: [Piece], later: [Piece]) -> Bool {
   }
 
   earlier.all(
-    piece => Int(piece.color) >= 2
+    piece => not piece.color.is_dealt()
       or later.any(other => other.color == piece.color and other.dealt_die() == piece.dealt_die())
   )
 }
@@ -91,7 +96,7 @@ pub fn challenge_between(rivals: [Die]) -> Challenge? {
 
 // How far the number of dice that would meet a challenge is from the number that's wanted.
 fn distance_from_target(challenge: Challenge) -> Int {
-  spec target = answers_wanted(challenge.chain.size + 1)
+  spec target = answers_wanted(challenge.pieces().size + 1)
   claim result == max(challenge.answers.size - target, target - challenge.answers.size)
 
   (challenge.answers.size - answers_wanted(challenge.circle_size())).abs()
@@ -114,7 +119,7 @@ pub fn standing_after(circle: Circle) -> Standing {
   // The next challenge holds every die of the circle, in the same order around it.
   claim if result is :playing(challenge) {
     any seat in 0..circle.pieces.size {
-      challenge.chain == circle.pieces[seat..] + circle.pieces[..seat]
+      challenge.pieces() == circle.pieces[seat..] + circle.pieces[..seat]
     }
   }
 

@@ -9,7 +9,7 @@ test "a whole game grows one true circle, and its save brings it back at every s
   var standing = first_standing(history), saved = Progress { history }
   while standing is :playing(challenge) {
     expect saved.standing() == standing
-    expect challenge.answers == model.answers(challenge.chain.map(piece => piece.die))
+    expect challenge.answers == model.answers(challenge.pieces().map(piece => piece.die))
     die = challenge.answers[rng.below(challenge.answers.size)]
     circle = challenge.close_with(die) else panic("an answer has to close the circle")
     history.push(die)
@@ -22,7 +22,7 @@ test "a whole game grows one true circle, and its save brings it back at every s
     expect strength(circle.pieces) == model.strength(circle.pieces.map(piece => piece.die))
     standing = standing_after(circle)
     if standing is :playing(next) {
-      expect next.chain.map(piece => piece.die)
+      expect next.pieces().map(piece => piece.die)
         == model.opened(circle.pieces.map(piece => piece.die))
     }
   }

@@ -1,6 +1,7 @@
 // Planning a die before pouring it: moving pips, hints, and the cues to press on.
 import ./circle { Challenge }
 import ./die { Die, Face, Pips, face_count, is_rising, pip_total, twins_fare_alike }
+import ./gap { closes }
 import ./pour { Pour }
 import ./repour { twins_work_alike }
 

@@ -27,7 +27,7 @@ test "from any die, in each challenge of a game, the hints take the moves promis
   rivals = if game == 0 { ladder.first_rivals } else { ladder.random_rivals(game, []) }
   var rng = random.new(game), standing = ladder.first_standing(rivals)
   while standing is :playing(challenge) {
-    check_hints(challenge, model.answers(challenge.chain.map(piece => piece.die)))
+    check_hints(challenge, model.answers(challenge.pieces().map(piece => piece.die)))
     die = challenge.answers[rng.below(challenge.answers.size)]
     standing = ladder.standing_after(challenge.close_with(die) else panic("an answer closes it"))
   }

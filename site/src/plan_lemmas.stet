@@ -103,13 +103,15 @@ proof fn twins_close_alike(challenge: Challenge, answer: Die, twin: Die) {
   require challenge.answers.has(answer) and is_permutation(answer.faces, twin.faces)
   claim challenge.close_with(twin) is not none
 
-  if challenge.repour is some(repour) {
-    twins_work_alike(repour, answer, twin)
-  } else {
-    twins_fare_alike(answer, twin, challenge.to_beat().die)
-    twins_fare_alike(answer, twin, challenge.to_lose_to().die)
-    prove twin.beats(challenge.to_beat().die) and challenge.to_lose_to().die.beats(twin)
-    prove every piece in challenge.chain { not is_permutation(piece.die.faces, answer.faces) }
-    prove every piece in challenge.chain { not is_permutation(piece.die.faces, twin.faces) }
+  match challenge.aim {
+    :strengthen(repour) => twins_work_alike(repour, answer, twin)
+    :widen(gap) => {
+      prove closes(gap.chain, answer)
+      twins_fare_alike(answer, twin, gap.to_beat().die)
+      twins_fare_alike(answer, twin, gap.to_lose_to().die)
+      prove twin.beats(challenge.to_beat().die) and challenge.to_lose_to().die.beats(twin)
+      prove every piece in gap.chain { not is_permutation(piece.die.faces, answer.faces) }
+      prove every piece in gap.chain { not is_permutation(piece.die.faces, twin.faces) }
+    }
   }
 }

@@ -157,7 +157,7 @@ pub fn Progress.is_spoiled(self) -> Bool {
 }
 
 pub fn Progress.pieces(self) -> List<Piece> {
-  @circle()?.pieces else @first_challenge()?.chain else []
+  @circle()?.pieces else @first_challenge()?.pieces() else []
 }
 
 // A save that's too damaged to make a circle is still of the game that was dealt.
@@ -209,7 +209,7 @@ fn circle_of_oldest(pieces: [Piece], size: Int) -> Circle? {
   last = try oldest.find_where(piece => Int(piece.color) == size - 1)
   challenge = try Challenge.of(oldest[last + 1..] + oldest[..last])
   prove pieces.has(oldest[last])
-    and every piece in challenge.chain { oldest.has(piece) and pieces.has(piece) }
+    and every piece in challenge.pieces() { oldest.has(piece) and pieces.has(piece) }
   challenge.close_with(oldest[last].die)
 }
 

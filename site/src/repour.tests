@@ -8,7 +8,7 @@ import ./progress { Progress }
 
 fn offers(circle: Circle) -> Text {
   challenges = circle.pieces.filter_map(piece => Challenge.again(circle, piece.color))
-  challenges.map(offer => "{offer.new_color().title} {offer.answers.size}").join(", ")
+  challenges.map(offer => "{offer.color_to_pour().title} {offer.answers.size}").join(", ")
 }
 
 test "the first game's circle has nine dice that could be stronger" {

@@ -77,8 +77,7 @@ pub fn Tabletop.has_poured_die(self) -> Bool {
 
 // The die that the player has chosen to pour again, until it's been replaced.
 pub fn Tabletop.repour(self) -> Repour? {
-  :playing(challenge) = @standing else return none
-  if @closed_circle is none { challenge.repour } else { none }
+  if @closed_circle is none { @standing.repour() } else { none }
 }
 
 pub fn Tabletop.pour_again(edit self, color: Color) {
