@@ -6,11 +6,12 @@ import ./faces { Name }
 import ./game
 import ./piece { Piece }
 import ./strength { strength }
+import ./verdict { verdict_on }
 
 pub view Brief(challenge: Challenge) {
   <div class="brief" role="status">
     if game.poured is some(die) {
-      <Verdict challenge={challenge} die={die}/>
+      <AfterPour challenge={challenge} die={die}/>
     } else {
       <h2>
         "Pour a die that beats " <Name color={challenge.to_beat().color}/>
@@ -36,20 +37,20 @@ pub view Brief(challenge: Challenge) {
   </div>
 }
 
-view Verdict(challenge: Challenge, die: Die) {
+view AfterPour(challenge: Challenge, die: Die) {
   <h2>
-    if game.closed_circle is some(circle) {
-      if challenge.aim is :strengthen(repour) {
-        "Stronger: from {repour.strength_to_pass()} to {strength(circle.pieces)}!"
-      } else {
-        "You’ve closed a circle of {circle.pieces.size}!"
+    match verdict_on(challenge, die) {
+      :works(circle) => match challenge.aim {
+        :widen(_) => "You’ve closed a circle of {circle.pieces.size}!"
+        :strengthen(repour) =>
+          "Stronger: from {repour.strength_to_pass()} to {strength(circle.pieces)}!"
       }
-    } else if challenge.twin_of(die) is some(twin) {
-      "That’s " <Name color={twin.color}/> " again. The circle needs a new die."
-    } else if challenge.aim is :strengthen(repour) and repour.strength_with(die) is not none {
-      "That keeps the circle, but makes it no stronger."
-    } else {
-      "That one doesn’t close the circle."
+      // Once it's been poured, the old die is a miss like any other twin.
+      :old_die(twin) | :twin(twin) => {
+        "That’s " <Name color={twin.color}/> " again. The circle needs a new die."
+      }
+      :no_stronger(_) => "That keeps the circle, but makes it no stronger."
+      :breaks_link => "That one doesn’t close the circle."
     }
   </h2>
   <p>

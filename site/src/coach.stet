@@ -5,6 +5,7 @@ import ./game
 import ./plan { pips_from_answer }
 import ./sketch
 import ./strength { strength }
+import ./verdict { verdict_on }
 
 const how_to_move = "To move a pip, choose its face and then another."
 
@@ -30,26 +31,17 @@ fn after_pour(challenge: Challenge, die: Die) -> Text {
 
 fn about_plan(challenge: Challenge, plan: Die) -> Text {
   if sketch.lifted is not none { return "Now choose the face to put that pip on." }
-  if game.has_working_plan { return "This plan works. Now pour it!" }
-  if challenge.twin_of(plan) is some(twin) {
+  match (verdict_on(challenge, plan), sketch.hinted) {
+    (:works(_), _) => "This plan works. Now pour it!"
     // A plan begins as the old die, so that's no mistake.
-    if twin.color == challenge.color_to_pour() {
-      return "That’s the old {twin.name()}. {how_to_move}"
-    }
-
-    return "That’s {twin.name()} again, and the circle needs a new die."
+    (:old_die(piece), _) => "That’s the old {piece.name()}. {how_to_move}"
+    (:twin(twin), _) => "That’s {twin.name()} again, and the circle needs a new die."
+    // Hints pass through plans that don't work yet, so the move is told and the fault isn't.
+    (_, some(move)) =>
+      "A pip moved from face {move.from + 1} to face {move.to + 1}. That leaves {distance(challenge, plan)} to move."
+    (:no_stronger(_), none) => "This plan keeps the circle, but makes it no stronger."
+    (:breaks_link, none) => how_to_move
   }
-
-  move = sketch.hinted else {
-    keeps_circle = challenge.aim is :strengthen(repour) and repour.strength_with(plan) is not none
-    return if keeps_circle {
-      "This plan keeps the circle, but makes it no stronger."
-    } else {
-      how_to_move
-    }
-  }
-
-  "A pip moved from face {move.from + 1} to face {move.to + 1}. That leaves {distance(challenge, plan)} to move."
 }
 
 fn distance(challenge: Challenge, die: Die) -> Text {

@@ -4,16 +4,12 @@ import ./die { Die, tally }
 import ./faces { Name }
 import ./goals { Stamp }
 import ./outlook { outlook }
-import ./piece { Piece }
+import ./verdict { Half, halves }
 
 pub view Forecast(challenge: Challenge, plan: Die) {
-  live weaker = challenge.to_beat()
-  live stronger = challenge.to_lose_to()
-
   <div class="forecast" role="status">
     <b>"Plan"</b>
-    <Half verb="Beat" rival={@weaker} plan={plan} is_met={plan.beats(@weaker.die)}/>
-    <Half verb="Lose to" rival={@stronger} plan={plan} is_met={@stronger.die.beats(plan)}/>
+    for half in halves(challenge) { <Score half={half} plan={plan}/> }
     match outlook(challenge, plan) {
       some(:twin(color)) => <p><span>"Twin of "</span><Name color={color}/></p>
       some(:strength(strength)) => <p><span>"Strength "</span><strong>{strength}</strong></p>
@@ -23,11 +19,11 @@ pub view Forecast(challenge: Challenge, plan: Die) {
   </div>
 }
 
-view Half(verb: Str, rival: Piece, plan: Die, is_met: Bool) {
-  live score = tally(plan.faces, rival.die)
+view Score(half: Half, plan: Die) {
+  live score = tally(plan.faces, half.rival.die)
 
   <p>
-    <span>"{verb} " <Name color={rival.color}/> " "</span>
-    <strong><Stamp is_met={is_met}/> " {@score.wins}–{@score.losses}"</strong>
+    <span>"{half.role.verb} " <Name color={half.rival.color}/> " "</span>
+    <strong><Stamp is_met={half.is_met_by(plan)}/> " {@score.wins}–{@score.losses}"</strong>
   </p>
 }

@@ -4,36 +4,22 @@ import ./circle { Challenge }
 import ./game
 import ./grid { Grid }
 import ./faces { Name }
-import ./piece { Color, Piece }
+import ./piece { Color }
+import ./verdict { Half, halves }
 
 pub view Goals(challenge: Challenge) {
-  live weaker = challenge.to_beat()
-  live stronger = challenge.to_lose_to()
-
   <div class="goals">
-    <Goal
-      verb="Beat"
-      rival={@weaker}
-      color={challenge.color_to_pour()}
-      is_met={game.die_on_show.map(die => die.beats(@weaker.die))}
-    />
-    <Goal
-      verb="Lose to"
-      rival={@stronger}
-      color={challenge.color_to_pour()}
-      is_met={game.die_on_show.map(die => @stronger.die.beats(die))}
-    />
+    for half in halves(challenge) { <Goal half={half} color={challenge.color_to_pour()}/> }
   </div>
 }
 
-// `is_met` is none until there's a whole die to judge.
-view Goal(verb: Str, rival: Piece, color: Color, is_met: Bool?) {
+view Goal(half: Half, color: Color) {
   <section class="goal panel">
     <header>
-      <h3>"{verb} " <Name color={rival.color}/></h3>
-      if is_met is some(answer) { <Stamp is_met={answer}/> }
+      <h3>"{half.role.verb} " <Name color={half.rival.color}/></h3>
+      if game.die_on_show is some(die) { <Stamp is_met={half.is_met_by(die)}/> }
     </header>
-    <Grid faces={game.faces_on_show} color={color} rival={rival}/>
+    <Grid faces={game.faces_on_show} color={color} rival={half.rival}/>
   </section>
 }
 

@@ -2,11 +2,13 @@
 import ./circle { Challenge }
 import ./die { Die }
 import ./piece { Color }
-import ./strength { strength, twins_are_as_strong }
+import ./strength { strength }
+import ./verdict { verdict_on }
 
 pub type Outlook = twin(Color) | strength(Int) | no_circle
 
-// While the circle is growing, there's nothing to say of a plan that's no twin.
+// While the circle is growing, there's nothing to say of a plan that's no twin. A plan to pour a
+// die again begins as the old die, which shows its own strength and isn't called a twin.
 pub fn outlook(challenge: Challenge, plan: Die) -> Outlook? {
   // A strength above the one to pass is shown exactly when pouring the plan would give it.
   claim if result is some(:strength(shown)) and shown > strength(challenge.pieces()) {
@@ -23,16 +25,12 @@ pub fn outlook(challenge: Challenge, plan: Die) -> Outlook? {
       == (is_permutation(piece.die.faces, plan.faces) and piece.color != challenge.color_to_pour())
   }
 
-  if challenge.twin_of(plan) is some(twin) and twin.color != challenge.color_to_pour() {
-    return Outlook.twin(twin.color)
+  match (verdict_on(challenge, plan), challenge.aim) {
+    (:twin(twin), _) => Outlook.twin(twin.color)
+    (_, :widen(_)) => none
+    (:works(circle), _) => Outlook.strength(strength(circle.pieces))
+    (:old_die(_), _) => Outlook.strength(strength(challenge.pieces()))
+    (:no_stronger(given), _) => Outlook.strength(given)
+    (:breaks_link, _) => Outlook.no_circle
   }
-
-  :strengthen(repour) = challenge.aim else return none
-
-  // The old die is refused too, but it only gives the strength that there is already.
-  proof if repour.old_piece().die.is_twin_of(plan) {
-    twins_are_as_strong(challenge.pieces(), repour.pieces_with(plan))
-  }
-
-  Outlook.strength(repour.strength_with(plan) else return Outlook.no_circle)
 }
