@@ -109,11 +109,6 @@ view CircleSoFar(challenge: Challenge) {
   var chosen: Link? = none
   live is_open = challenge.aim is :widen(_) and game.closed_circle is none
 
-  fn close_duel() {
-    @chosen = none
-    presses.leave_dialog()
-  }
-
   <section class="circle-so-far panel">
     <h3>"Your circle"</h3>
     <p>
@@ -134,16 +129,8 @@ view CircleSoFar(challenge: Challenge) {
     <Scorecard/>
   </section>
   if @chosen is some(link) {
-    <Modal label="Two dice from the circle" on.close={close_duel()}>
+    <Modal label="Two dice from the circle" close_label="Back to the funnel" on.close={@chosen = none}>
       <Duel link={link}/>
-      <button
-        on.click={
-          close_duel()
-          presses.return_focus(event)
-        }
-      >
-        "Back to the funnel"
-      </button>
     </Modal>
   }
 }

@@ -1,15 +1,9 @@
 import ./circle { full_circle }
 import ./die { pip_total }
 import ./modal { Modal }
-import ./presses
 
 pub view Help(on.close) {
-  fn close() {
-    on.close()
-    presses.leave_dialog()
-  }
-
-  <Modal label="How to play" on.close={close()}>
+  <Modal label="How to play" close_label="Got it" is_close_primary={true} on.close={on.close()}>
     <h2>"Rock, paper, scissors, with dice"</h2>
     <p>
       "Three dice can be made so that each usually beats the next, and the last beats the first. "
@@ -40,14 +34,5 @@ pub view Help(on.close) {
       "Once you have all {full_circle}, choose a marked die to pour it again. The new one has to keep "
       "both links, be new to the circle, and make it stronger. Until one does, the old die stays."
     </p>
-    <button
-      class="primary"
-      on.click={
-        close()
-        presses.return_focus(event)
-      }
-    >
-      "Got it"
-    </button>
   </Modal>
 }
