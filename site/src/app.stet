@@ -1,12 +1,10 @@
-// The page's frame, and its keys.
+// Where the page starts, and the claims about all of it. Stet only takes those in this file, and
+// they cover every control, even one that's added later.
 import widgets/dialog
-import ./bench { Aids, Bench }
-import ./brief { Brief }
-import ./circle { Challenge, full_circle }
-import ./duel { Duel, Link }
+import ./bench { Aids }
 import ./finale { Finale }
+import ./frame { Frame }
 import ./game
-import ./goals { Goals }
 import ./in_play
 import ./masthead { Masthead }
 import ./modal { Modal }
@@ -14,11 +12,10 @@ import ./new_game
 import ./notice { Notice }
 import ./opening { Opening }
 import ./pour { Pour }
-import ./presses
-import ./ring { Ring }
 import ./saves
-import ./scorecard { Scorecard }
 import ./tabletop { Tabletop }
+
+view Page() { <Frame/> }
 
 // A die joins the circle only by being poured. tabletop.stet proves that it takes a finished pour,
 // and these say that only the running stream can land a pip, or have a pour judged.
@@ -78,68 +75,3 @@ claim before saves.begin_game(_, given_up) { dialog.confirm returned true or giv
 
 // A dialog that's added later opens at its top too.
 claim never uses dialog.Dialog except [Modal]
-
-view Page() {
-  <div
-    class="table-top dark"
-    role="presentation"
-    on.keydown={hear_key(event)}
-    on.click={presses.note_click(event)}
-  >
-    <Masthead/>
-    <Notice/>
-    match game.standing {
-      :playing(challenge) => <Workshop challenge={challenge}/>
-      :finished(circle) => <Finale circle={circle} key={circle}/>
-    }
-    <dialog.ConfirmDialog/>
-  </div>
-}
-
-view Workshop(challenge: Challenge) {
-  <main class="workshop" class.pouring-again={challenge.aim is :strengthen(_)}>
-    <Brief challenge={challenge}/>
-    <Bench challenge={challenge}/>
-    <Goals challenge={challenge}/>
-    <CircleSoFar challenge={challenge}/>
-  </main>
-}
-
-view CircleSoFar(challenge: Challenge) {
-  var chosen: Link? = none
-  live is_open = challenge.aim is :widen(_) and game.closed_circle is none
-
-  <section class="circle-so-far panel">
-    <h3>"Your circle"</h3>
-    <p>
-      "Each die beats the one that it points to: it rolls higher more often than lower. "
-      match challenge.aim {
-        :widen(_) => "Can you grow the circle to {full_circle}?"
-        :strengthen(_) => "Wider wins make it stronger."
-      }
-    </p>
-    <Ring
-      pieces={game.pieces}
-      missing={if @is_open { challenge.color_to_pour() } else { none }}
-      current={if challenge.aim is :strengthen(repour) { repour.old_piece().color } else { none }}
-      is_locked={game.is_pouring}
-      on.choose={@chosen = value}
-    />
-    <p class="tip">"Choose a die to roll it against the one that beats it."</p>
-    <Scorecard/>
-  </section>
-  if @chosen is some(link) {
-    <Modal label="Two dice from the circle" close_label="Back to the funnel" on.close={@chosen = none}>
-      <Duel link={link}/>
-    </Modal>
-  }
-}
-
-// Space belongs to whichever control has the focus, and otherwise to the pour.
-fn hear_key(event: KeyEvent) {
-  match event.key {
-    " " if event.target_is_self => presses.key_down(event)
-    "Escape" => game.abandon_pour()
-    else => return
-  }
-}

@@ -42,8 +42,9 @@ view AfterPour(challenge: Challenge, die: Die) {
     match verdict_on(challenge, die) {
       :works(circle) => match challenge.aim {
         :widen(_) => "You’ve closed a circle of {circle.pieces.size}!"
-        :strengthen(repour) =>
-          "Stronger: from {repour.strength_to_pass()} to {strength(circle.pieces)}!"
+        :strengthen(
+          repour
+        ) => "Stronger: from {repour.strength_to_pass()} to {strength(circle.pieces)}!"
       }
       // Once it's been poured, the old die is a miss like any other twin.
       :old_die(twin) | :twin(twin) => {

@@ -37,8 +37,7 @@ fn about_plan(challenge: Challenge, plan: Die) -> Text {
     (:old_die(piece), _) => "That’s the old {piece.name()}. {how_to_move}"
     (:twin(twin), _) => "That’s {twin.name()} again, and the circle needs a new die."
     // Hints pass through plans that don't work yet, so the move is told and the fault isn't.
-    (_, some(move)) =>
-      "A pip moved from face {move.from + 1} to face {move.to + 1}. That leaves {distance(challenge, plan)} to move."
+    (_, some(move)) => "A pip moved from face {move.from + 1} to face {move.to + 1}. That leaves {distance(challenge, plan)} to move."
     (:no_stronger(_), none) => "This plan keeps the circle, but makes it no stronger."
     (:breaks_link, none) => how_to_move
   }

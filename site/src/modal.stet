@@ -2,7 +2,13 @@
 import widgets/dialog
 import ./presses
 
-pub view Modal(label: Str, close_label: Str, is_close_primary: Bool = false, on.close, children: view()) {
+pub view Modal(
+  label: Str,
+  close_label: Str,
+  is_close_primary: Bool = false,
+  on.close,
+  children: view(),
+) {
   // The browser scrolls to the first control, which on a phone may be far down.
   task begin_at_top { Window.scroll("modal", 0, 0) }
 

@@ -17,10 +17,13 @@ pub type Verdict =
 pub fn verdict_on(challenge: Challenge, die: Die) -> Verdict {
   claim challenge.close_with(die) == if result is :works(circle) { some(circle) } else { none }
   claim if result is :no_stronger(given) {
-    given <= strength(challenge.pieces()) and every half in halves(challenge) { half.is_met_by(die) }
+    given <= strength(challenge.pieces())
+      and every half in halves(challenge) { half.is_met_by(die) }
   }
 
-  claim if result is :breaks_link { any half in halves(challenge) { not half.is_met_by(die) } }
+  claim if result is :breaks_link {
+    any half in halves(challenge) { not half.is_met_by(die) }
+  }
 
   if challenge.close_with(die) is some(circle) { return :works(circle) }
   if challenge.twin_of(die) is some(twin) {
