@@ -2,7 +2,8 @@
 // test/crash.mjs kills a real one.
 import random
 import test_tabs { BrowserTab, css, open_blank_tab, wait }
-import ./player { dice_on, open_game, pour, resume_game, saved_game, text_of }
+import ./player { dice_on, open_game, pour, resume_game, set_save, text_of }
+import ./sample_games { saved_game }
 
 with test_tabs
 
@@ -92,7 +93,7 @@ test "with no crash, a save that an older build has made or erased since outrank
   tab.click("Hint")
   dice = each(0, 3, 7)
   save: Text? = if dice == 0 { none } else { saved_game(dice) }
-  tab.store(:local, "progress", save, is_heard: false)
+  set_save(tab, save, is_heard: false)
   tab.reload()
   expect dice_on(tab).size == max(dice, 2) and text_of(tab, ".notice") == ""
 }
@@ -113,7 +114,7 @@ test "a circle that was given up stays gone, even if its rivals have been dealt 
   tab = resume_game(7)
   on_disk = texts_in(tab)
   for control in ["New game", "Give it up"] { tab.click(control) }
-  tab.store(:local, "progress", saved_game(2))
+  set_save(tab, saved_game(2))
   next = crash(tab, on_disk)
   next.visit("/")
   expect dice_on(next).size == 2 and text_of(next, ".notice") == ""

@@ -1,5 +1,6 @@
 import test_tabs { BrowserTab, css }
-import ./player { choose_to_pour_again, dice_on, pour, resume_game, saved_game, text_of }
+import ./player { choose_to_pour_again, dice_on, pour, resume_game, set_save, text_of }
+import ./sample_games { saved_game }
 
 with test_tabs
 
@@ -45,7 +46,7 @@ test "no key or control takes a die away, before, during or after a pour" {
   pour(tab, [3, 3, 3, 4, 4])
   expect_no_die_goes(tab, at_rest, () => expect_to_see(tab, "Widen the circle"))
 
-  if each(false, true) { tab.store(:local, "progress", saved_game(4)) }
+  if each(false, true) { set_save(tab, saved_game(4)) }
   expect_no_die_goes(tab, at_rest, () => empty_the_bench(tab))
   expect_no_die_goes(tab, ["Plan it first", "Hint", "Drop the plan"], () => empty_the_bench(tab))
   expect_no_die_goes(tab, ["Stop pouring", "Turn the die"], () => start_a_pour(tab))
@@ -59,7 +60,7 @@ test "no key or control takes a die away at the end of a game" {
     pour(tab, [4, 4, 4, 4, 4])
     expect_no_die_goes(tab, at_rest, () => expect_to_see(tab, "See the whole circle"))
   } else {
-    tab.store(:local, "progress", saved_game(12))
+    set_save(tab, saved_game(12))
   }
 
   again = "Play again with new rivals"

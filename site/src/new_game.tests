@@ -1,12 +1,13 @@
 import test_tabs { css }
-import ./player { resume_game, saved_game, text_of }
+import ./player { resume_game, save_in, set_save, text_of }
+import ./sample_games { saved_game }
 
 with test_tabs
 
 test "seven dice whose save was erased are asked about, and can be kept" {
   tab = resume_game(7)
   seven = text_of(tab, ".seat")
-  tab.store(:local, "progress", none)
+  set_save(tab, none)
   tab.click("New game")
   expect tab.is_visible("Give up this circle?")
   tab.click("Keep it")
@@ -20,14 +21,14 @@ test "starting over asks exactly when the table or the save has a poured die" {
   in_save = each(0, 2, 3)
   tab = resume_game(on_table)
   save: Text? = if in_save == 0 { none } else { saved_game(in_save) }
-  tab.store(:local, "progress", save, is_heard: each(true, false))
+  set_save(tab, save, is_heard: each(true, false))
   tab.click(control)
 
   dice = max(on_table, in_save)
   expect tab.is_visible("Give up this circle?") == (dice > 2)
   if dice > 2 {
     tab.click("Keep it")
-    expect tab.stored(:local, "progress") == save
+    expect save_in(tab) == save
   }
 
   expect tab.count(css(".seat:not(.vacant)")) == dice

@@ -1,8 +1,7 @@
 import test_tabs { BrowserTab, becomes_true, css, wait }
 import ./die { Pips }
-import ./player {
-  dice_on, open_game, pour, resume_game, save_of, save_with, text_of, turn_after_each, whole_game,
-}
+import ./player { dice_on, open_game, pour, resume_game, set_save, text_of, turn_after_each }
+import ./sample_games { other_game, other_mint, save_of, stronger_save, whole_game }
 
 with test_tabs
 
@@ -15,7 +14,7 @@ fn notice(tab: BrowserTab) -> Text { text_of(tab, "[role=alert] p") }
 fn race_for_mint(faces: [Int; 5]) -> BrowserTab {
   tab = resume_game(3)
   tab.press("space")
-  tab.store(:local, "progress", save_of(whole_game[..3] + [[1, 2, 2, 5, 5, 6]]), is_heard: false)
+  set_save(tab, save_of(other_mint), is_heard: false)
   turn_after_each(tab, faces)
   expect becomes_true(5s, () => tab.is_visible("Mint: 1 2 2 5 5 6"))
   tab
@@ -44,7 +43,7 @@ test "there's no notice in either tab when one follows the other to a longer cir
 test "a tab whose circle gives way to another's new game says so" {
   first = resume_game(7)
   is_erased = each(true, false)
-  if is_erased { first.store(:local, "progress", none) }
+  if is_erased { set_save(first, none) }
   second = open_game()
   second.click("New game")
   if not is_erased { second.click("Give it up") }
@@ -72,8 +71,8 @@ const games: List<List<[Pips; 6]>> = [
   // 3 3 3 4 4 4 is here too, but in another color.
   whole_game[..2] + [[1, 4, 4, 4, 4, 4], [2, 2, 2, 5, 5, 5], [3, 3, 3, 4, 4, 4]],
   // Other rivals, with the same Honey and with none.
-  [[2, 2, 2, 2, 6, 7], [1, 1, 4, 5, 5, 5], [3, 3, 3, 4, 4, 4]],
-  [[2, 2, 2, 2, 6, 7], [1, 1, 4, 5, 5, 5]],
+  other_game,
+  other_game[..2],
 ]
 
 const names: List<Text> = ["Ruby", "Sky", "Honey", "Mint", "Lilac"]
@@ -100,13 +99,13 @@ test "whatever another tab saves, the notice tells of just what has gone from th
   mine = games[each(0..games.size)]
   for theirs in games {
     // A game in between lets the tab go back to fewer dice.
-    tab.store(:local, "progress", save_of(whole_game[1..3]))
-    tab.store(:local, "progress", save_of(mine))
+    set_save(tab, save_of(whole_game[1..3]))
+    set_save(tab, save_of(mine))
     if tab.is_visible("Dismiss") { tab.click("Dismiss") }
     expect dice_on(tab).size == mine.size
 
     before = names[..mine.size].map(name => faces_of(tab, name))
-    tab.store(:local, "progress", save_of(theirs))
+    set_save(tab, save_of(theirs))
     after = names.map(name => faces_of(tab, name))
     expect notice(tab) == notice_for(before, after)
   }
@@ -114,7 +113,7 @@ test "whatever another tab saves, the notice tells of just what has gone from th
 
 fn lose_mint() -> BrowserTab {
   tab = resume_game(4)
-  tab.store(:local, "progress", save_of(whole_game[..3] + [[1, 2, 2, 5, 5, 6]]))
+  set_save(tab, save_of(other_mint))
   expect notice(tab) == mint_replaced
   tab
 }
@@ -126,13 +125,13 @@ test "the notice outlasts a hidden tab, a plan, a kept circle and a save that ta
   tab.show()
   for control in ["Hint", "Drop the plan", "Gentle", "New game", "Keep it"] { tab.click(control) }
   tab.press("escape")
-  tab.store(:local, "progress", save_of(whole_game[..3] + [[1, 2, 2, 5, 5, 6], [3, 3, 3, 3, 4, 5]]))
+  set_save(tab, save_of(other_mint + [[3, 3, 3, 3, 4, 5]]))
   expect dice_on(tab).size == 5 and notice(tab) == mint_replaced
 }
 
 test "a later notice replaces the first" {
   tab = lose_mint()
-  tab.store(:local, "progress", save_of(games[games.size - 1]))
+  set_save(tab, save_of(other_game[..2]))
   expect notice(tab) == cleared_away
 }
 
@@ -152,14 +151,14 @@ test "the notice goes when it's dismissed, or with a new game or a reload, and S
 
 test "a press that finds another tab's game doesn't dismiss the notice that it brings" {
   tab = resume_game(3)
-  tab.store(:local, "progress", save_of(games[games.size - 1]), is_heard: false)
+  set_save(tab, save_of(other_game[..2]), is_heard: false)
   tab.press("space")
   expect notice(tab) == cleared_away
 }
 
 test "a new game that's agreed to brings no notice, though it finds another tab's" {
   tab = resume_game(3)
-  tab.store(:local, "progress", save_of(games[games.size - 1]), is_heard: false)
+  set_save(tab, save_of(other_game[..2]), is_heard: false)
   tab.click("New game")
   tab.click("Give it up")
   expect dice_on(tab).size == 2 and notice(tab) == ""
@@ -167,7 +166,7 @@ test "a new game that's agreed to brings no notice, though it finds another tab'
 
 test "the finale shows the notice too" {
   tab = lose_mint()
-  tab.store(:local, "progress", save_of(whole_game))
+  set_save(tab, save_of(whole_game))
   expect tab.is_visible("Play again with new rivals")
   expect notice(tab) == "Another tab got there first, so your Mint (1 2 2 5 5 6) has been replaced."
   tab.click("Dismiss")
@@ -176,14 +175,14 @@ test "the finale shows the notice too" {
 
 test "a finale takes up a circle that's at least as strong, and says which die went" {
   tab = resume_game(12)
-  tab.store(:local, "progress", save_with(:rose, [0, 4, 4, 4, 4, 5]))
+  set_save(tab, stronger_save(:rose, [0, 4, 4, 4, 4, 5]))
   expect notice(tab) == "Another tab got there first, so your Rose (2 2 3 4 5 5) has been replaced."
   tab.click("Dismiss")
 
-  tab.store(:local, "progress", save_of(whole_game))
+  set_save(tab, save_of(whole_game))
   expect faces_of(tab, "Rose") == "0 4 4 4 4 5" and notice(tab) == ""
 
-  tab.store(:local, "progress", save_with(:mint, [2, 2, 2, 3, 3, 9]))
+  set_save(tab, stronger_save(:mint, [2, 2, 2, 3, 3, 9]))
   expect faces_of(tab, "Rose") == "2 2 3 4 5 5" and faces_of(tab, "Mint") == "2 2 2 3 3 9"
   expect notice(tab) == mint_replaced
 }
@@ -196,9 +195,9 @@ test "the notice comes into sight, covers no control, and leaves the pour's butt
     tab.click("Dismiss")
     button = tab.bounding_box(css("#pour"))
     tab.scroll_by(css("html"), 0.0, 2000.0)
-    tab.store(:local, "progress", save_of(games[games.size - 1]))
-    tab.store(:local, "progress", save_of(whole_game[..4]))
-    tab.store(:local, "progress", save_of(whole_game[..3] + [[1, 2, 2, 5, 5, 6]]))
+    set_save(tab, save_of(other_game[..2]))
+    set_save(tab, save_of(whole_game[..4]))
+    set_save(tab, save_of(other_mint))
     expect notice(tab) == mint_replaced
 
     box = tab.bounding_box(css(".notice"))

@@ -3,7 +3,7 @@ import ./catalog { catalog }
 import ./die { ordinary }
 import ./ladder
 import ./model
-import ./player { finished_circle }
+import ./sample_games { finished_circle }
 
 fn check_hints(challenge: Challenge, goals: [Die]) {
   fewest_moves = model.moves_to(goals)

@@ -1,10 +1,6 @@
 // What the page tests share: a player who pours by watching the funnel.
-import json
 import test_tabs { BrowserTab, css, open_tab, wait }
-import ./circle { Challenge, Circle }
-import ./die { Die, Pips }
-import ./piece { Color }
-import ./progress { Progress }
+import ./sample_games { saved_game }
 
 // The simulated browser has no audio, and a test that makes a sound moves to Chromium, which is
 // slow.
@@ -49,51 +45,22 @@ pub fn turn_after_each(tab: BrowserTab, faces: [Int; 5]) {
   }
 }
 
-// The dice of one whole game, in the order that they're made.
-pub const whole_game: [[Pips; 6]; 12] = [
-  [2, 2, 2, 3, 6, 6], [1, 1, 4, 5, 5, 5], [3, 3, 3, 4, 4, 4], [2, 2, 2, 5, 5, 5],
-  [3, 3, 3, 3, 4, 5], [2, 3, 4, 4, 4, 4], [2, 2, 4, 4, 4, 5], [2, 2, 3, 4, 5, 5],
-  [2, 2, 2, 2, 5, 8], [0, 2, 2, 5, 6, 6], [0, 3, 3, 5, 5, 5], [1, 4, 4, 4, 4, 4],
-]
+const save_key = "progress"
 
-pub fn finished_circle() -> Circle {
-  Progress { history: whole_game.map(faces => Die { faces }) }.circle() else panic("it's sound")
-}
+pub fn save_in(tab: BrowserTab) -> Text? { tab.stored(:local, save_key) }
 
-pub fn poured_again(circle: Circle, color: Color, faces: [Pips; 6]) -> Circle? {
-  challenge = try Challenge.again(circle, color)
-  challenge.close_with(Die { faces })
-}
-
-// It has no places, like a save from before those were kept.
-pub fn saved_game(dice: Int) -> Text { save_of(whole_game[..dice]) }
-
-pub fn save_of(dice: [[Pips; 6]]) -> Text {
-  history = dice.map(faces => "\{\"faces\": {json.encode(faces)}}").join(",")
-  "\{\"history\": [{history}]}"
+// Writes or erases the save, as another tab would. A tab that's frozen wouldn't hear of it.
+pub fn set_save(tab: BrowserTab, save: Str?, is_heard: Bool = true) {
+  tab.store(:local, save_key, save, is_heard: is_heard)
 }
 
 pub fn resume_game(dice: Int) -> BrowserTab {
   tab = open_game()
-  tab.store(:local, "progress", saved_game(dice))
+  set_save(tab, saved_game(dice))
   tab
 }
 
-// The whole game, as it was saved before there was a record for strength.
-pub fn finished_save(has_places: Bool) -> Text {
-  if not has_places { return saved_game(12) }
-  order = "ember honey lilac ruby toffee jade mint cobalt sky rose lime pearl".words().list()
-  saved_game(12).replace("]}]}", "]}], \"order\": {json.encode(order)}, \"longest_circle\": 12}")
-}
-
 pub fn strongest_ever(tab: BrowserTab) -> Text { text_of(tab, ".scorecard div:last-child dd") }
-
-// The finished circle, as another tab saves it after pouring one die again.
-pub fn save_with(color: Color, faces: [Pips; 6]) -> Text {
-  var saved = Progress {}
-  saved.keep(poured_again(finished_circle(), color, faces) else panic("that die doesn't work"))
-  json.encode(saved)
-}
 
 pub fn choose(tab: BrowserTab, name: Str) { tab.click(css(".seat.color-{name.lower_ascii()}")) }
 

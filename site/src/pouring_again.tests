@@ -1,9 +1,10 @@
 // Pouring a die again, as the player sees it. repour.tests has the rule.
 import test_tabs { BrowserTab, css, open_blank_tab, wait }
 import ./player {
-  choose, choose_to_pour_again, finished_save, let_pips_land, open_game, pips_left, pour,
-  strongest_ever, text_of,
+  choose, choose_to_pour_again, let_pips_land, open_game, pips_left, pour, set_save, strongest_ever,
+  text_of,
 }
+import ./sample_games { finished_save }
 
 with test_tabs
 
@@ -13,7 +14,7 @@ const twelve = "Ember 2 3 4 4 4 4 Honey 3 3 3 4 4 4 Lilac 3 3 3 3 4 5 Ruby 2 2 2
 
 fn open_finale(has_places: Bool = true) -> BrowserTab {
   tab = open_game()
-  tab.store(:local, "progress", finished_save(has_places))
+  set_save(tab, finished_save(has_places: has_places))
   tab
 }
 
@@ -288,7 +289,7 @@ test "a finger can choose a die, and finds the whole bench in sight" {
   tab.add_touch_screen()
   tab.resize(390, 664)
   tab.visit("/")
-  tab.store(:local, "progress", finished_save(true))
+  set_save(tab, finished_save())
   tab.tap(css("#seat-cobalt"))
   offer = tab.bounding_box("Pour Cobalt again")
   expect offer.y + offer.height <= 664.0 and not tab.overflows_horizontally(css("html"))

@@ -1,11 +1,12 @@
 // Tabs that pour dice again at the same time.
-import json
 import test_tabs { BrowserTab, becomes_true, css, wait }
 import ./player {
-  choose_to_pour_again, dice_on, finished_save, open_game, pips_left, pour, resume_game, save_with,
-  saved_game, strongest_ever, text_of, turn_after_each,
+  choose_to_pour_again, dice_on, open_game, pips_left, pour, resume_game, set_save, strongest_ever,
+  text_of, turn_after_each,
 }
-import ./progress { Progress }
+import ./sample_games {
+  finished_order, finished_save, save_of, saved_game, stronger_save, whole_game,
+}
 
 with test_tabs
 
@@ -17,7 +18,7 @@ fn mint_and_rose(tab: BrowserTab) -> Text { text_of(tab, "#seat-mint span, #seat
 fn race_rose(tab: BrowserTab, mint: [Int; 5]) {
   choose_to_pour_again(tab, "Mint")
   tab.press("space")
-  tab.store(:local, "progress", save_with(:rose, [0, 4, 4, 4, 4, 5]), is_heard: false)
+  set_save(tab, stronger_save(:rose, [0, 4, 4, 4, 4, 5]), is_heard: false)
   turn_after_each(tab, mint)
   expect becomes_true(5s, () => text_of(tab, ".strength") != "strength 32")
   wait(1s)
@@ -71,7 +72,7 @@ test "another tab's hint, or a save of the same circle, leaves a plan and a verd
   first.click("Plan it first")
   choose_to_pour_again(second, "Rose")
   second.click("Hint")
-  first.store(:local, "progress", finished_save(true))
+  set_save(first, finished_save())
   expect text_of(first, ".tray span") == "2 2 2 5 5 5"
 
   pour(first, [3, 3, 3, 3, 3])
@@ -83,9 +84,9 @@ test "another tab's hint, or a save of the same circle, leaves a plan and a verd
 test "a save that's set back or erased leaves the stronger circle, which is saved with the next" {
   set_time_limit(120s)
   tab = open_game()
-  tab.store(:local, "progress", save_with(:mint, [3, 3, 3, 3, 3, 6]))
+  set_save(tab, stronger_save(:mint, [3, 3, 3, 3, 3, 6]))
   choose_to_pour_again(tab, "Jade")
-  tab.store(:local, "progress", each<Text?>(finished_save(false), none))
+  set_save(tab, each<Text?>(finished_save(has_places: false), none))
   pour(tab, [0, 4, 4, 4, 4])
   tab.reload()
   expect text_of(tab, ".strength") == "strength 56"
@@ -95,7 +96,7 @@ test "a new game asks again if another tab has made the circle stronger meanwhil
   tab = resume_game(12)
   choose_to_pour_again(tab, "Mint")
   tab.click("New game")
-  tab.store(:local, "progress", save_with(:rose, [0, 4, 4, 4, 4, 5]), is_heard: false)
+  set_save(tab, stronger_save(:rose, [0, 4, 4, 4, 4, 5]), is_heard: false)
   tab.click("Give it up")
   expect text_of(tab, ".strength") == "strength 40"
   tab.click("Give it up")
@@ -128,7 +129,7 @@ test "a new Ruby that another tab's circle outdoes gives way to the dealt one, w
   tab = resume_game(12)
   choose_to_pour_again(tab, "Ruby")
   tab.press("space")
-  tab.store(:local, "progress", save_with(:rose, [0, 4, 4, 4, 4, 5]), is_heard: false)
+  set_save(tab, stronger_save(:rose, [0, 4, 4, 4, 4, 5]), is_heard: false)
   turn_after_each(tab, [1, 2, 2, 2, 7])
   expect becomes_true(5s, () => text_of(tab, ".strength") == "strength 40")
   expect notice(tab) == "Another tab got there first, so your Ruby (1 2 2 2 7 7) has been replaced."
@@ -140,7 +141,7 @@ test "a stronger circle is saved over one with a new Ruby, and isn't mixed with 
   tab = resume_game(12)
   choose_to_pour_again(tab, "Mint")
   tab.press("space")
-  tab.store(:local, "progress", save_with(:ruby, [1, 2, 2, 2, 7, 7]), is_heard: false)
+  set_save(tab, stronger_save(:ruby, [1, 2, 2, 2, 7, 7]), is_heard: false)
   turn_after_each(tab, [3, 3, 3, 3, 3])
   wait(5s)
   for each_tab in [tab, open_game()] {
@@ -151,16 +152,16 @@ test "a stronger circle is saved over one with a new Ruby, and isn't mixed with 
 
 test "a shorter circle takes up a new Ruby without a notice, and keeps it if the save is set back" {
   tab = resume_game(each(2, 7))
-  tab.store(:local, "progress", save_with(:ruby, [1, 2, 2, 2, 7, 7]))
-  for save in [finished_save(true), saved_game(7), saved_game(2)] {
-    tab.store(:local, "progress", save)
+  set_save(tab, stronger_save(:ruby, [1, 2, 2, 2, 7, 7]))
+  for save in [finished_save(), saved_game(7), saved_game(2)] {
+    set_save(tab, save)
     expect ruby_and_sky(tab) == "1 2 2 2 7 7 1 1 4 5 5 5" and notice(tab) == ""
   }
 }
 
 test "a new game after a new Ruby begins in both tabs, with the rivals that it was dealt" {
   (first, second) = (open_game(), open_game())
-  first.store(:local, "progress", save_with(:ruby, [1, 2, 2, 2, 7, 7]))
+  set_save(first, stronger_save(:ruby, [1, 2, 2, 2, 7, 7]))
   first.click("Play again with new rivals")
   first.click("Give it up")
   expect dice_on(first).size == 2 and dice_on(first) == dice_on(second)
@@ -171,14 +172,11 @@ test "a new game after a new Ruby begins in both tabs, with the rivals that it w
 test "a tab on an older build forgets how Ruby was dealt, but no die is lost and play goes on" {
   set_time_limit(120s)
   tab = open_game()
-  save = save_with(:ruby, [0, 2, 2, 3, 7, 7])
-  tab.store(:local, "progress", save)
+  set_save(tab, stronger_save(:ruby, [0, 2, 2, 3, 7, 7]))
   twelve = dice_on(tab)
-  tab.store(:local, "progress", json.encode(Progress {
-    ..json.decode<Progress>(save),
-    dealt_ruby: none,
-  }))
-
+  var dice = whole_game
+  dice[0] = [0, 2, 2, 3, 7, 7]
+  set_save(tab, save_of(dice, order: finished_order, longest_circle: 12, strongest_circle: 33))
   expect dice_on(tab) == twelve
   choose_to_pour_again(tab, "Ruby")
   pour(tab, [2, 2, 3, 3, 3])

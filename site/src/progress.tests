@@ -1,12 +1,11 @@
 import json
 import ./ladder { first_rivals, first_standing, random_rivals }
-import ./player { finished_circle, poured_again, whole_game }
+import ./sample_games { circle_of, finished_circle, poured_again, progress_of, whole_game }
 
 const hopeless = Die { faces: [0, 0, 0, 0, 0, 21] }
 
 fn five_dice() -> Progress {
-  history = whole_game[..5].map(faces => Die { faces })
-  Progress { history, order: [:ruby, :mint, :sky, :honey, :lilac] }
+  Progress { ..progress_of(whole_game[..5]), order: [:ruby, :mint, :sky, :honey, :lilac] }
 }
 
 fn names(saved: Progress) -> Text? {
@@ -37,7 +36,7 @@ test "a damaged order is followed as far as it's sound" {
 }
 
 test "a circle isn't saved over another game, or over one that's as long" {
-  circle = Progress { history: five_dice().history[..3] }.circle() else panic("it's sound")
+  circle = circle_of(whole_game[..3])
   history =
     each(random_rivals(1, circle.pieces), first_rivals + [Die { faces: [1, 4, 4, 4, 4, 4] }])
   var saved = Progress { history }
@@ -57,7 +56,7 @@ test "of two finished circles the stronger is kept whole, or else the one that w
     (best, rose, best, 44),
     (rose, start, rose, 40),
   ] {
-    var saved = Progress { history: whole_game.map(faces => Die { faces }) }
+    var saved = progress_of(whole_game)
     saved.keep(first)
     saved.keep(second)
     expect saved.circle() == kept and saved.strongest_ever() == record
@@ -67,7 +66,7 @@ test "of two finished circles the stronger is kept whole, or else the one that w
 test "a shorter circle isn't replaced by one that's as long and stronger" {
   var saved = Progress { history: first_rivals + [Die { faces: [1, 3, 3, 4, 5, 5] }] }
   was = saved.circle() else panic("it's sound")
-  circle = Progress { history: five_dice().history[..3] }.circle() else panic("it's sound")
+  circle = circle_of(whole_game[..3])
   expect strength(circle.pieces) > strength(was.pieces)
   saved.keep(circle)
   expect saved.circle() == was
@@ -86,7 +85,7 @@ test "a circle with another Ruby and Sky is saved as the game that was dealt, an
   circle = with_poured_rivals().circle() else panic("it's sound")
   expect circle.pieces.size == 12 and strength(circle.pieces) == 38
 
-  var saved = Progress { history: whole_game[..each(0, 2, 7, 12)].map(faces => Die { faces }) }
+  var saved = progress_of(whole_game[..each(0, 2, 7, 12)])
   saved.keep(circle)
   saved.keep(finished_circle())
   expect json.decode<Progress>(json.encode(saved)).circle() == circle

@@ -3,8 +3,8 @@ import ./circle { Challenge }
 import ./die { Pips }
 import ./ladder
 import ./model
-import ./player { finished_circle, poured_again, whole_game }
 import ./progress { Progress }
+import ./sample_games { circle_of, finished_circle, poured_again, whole_game }
 
 fn offers(circle: Circle) -> Text {
   challenges = circle.pieces.filter_map(piece => Challenge.again(circle, piece.color))
@@ -17,10 +17,7 @@ test "the first game's circle has nine dice that could be stronger" {
 }
 
 test "no die of a shorter circle can be poured again" {
-  for size in 3..12 {
-    shorter = Progress { history: whole_game[..size].map(faces => Die { faces }) }.circle()
-    expect offers(shorter else panic("it's sound")) == ""
-  }
+  for size in 3..12 { expect offers(circle_of(whole_game[..size])) == "" }
 }
 
 test "a die has to keep both links, be new, and do better than equal" {

@@ -3,7 +3,7 @@
 import ./catalog { catalog }
 import ./circle { full_circle }
 import ./die { Die }
-import ./player { whole_game }
+import ./sample_games { whole_game }
 
 // Dice are known here by their positions in a list.
 data Arrow { loser: Int, fit_between: List<Int> }

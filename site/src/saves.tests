@@ -1,5 +1,8 @@
 import test_tabs { css, wait }
-import ./player { let_pips_land, open_game, pips_left, pour, resume_game, saved_game, text_of }
+import ./player {
+  let_pips_land, open_game, pips_left, pour, resume_game, save_in, set_save, text_of,
+}
+import ./sample_games { save_of, saved_game, whole_game }
 
 with test_tabs
 
@@ -79,7 +82,7 @@ test "two tabs can pour at once, and both follow the one that closes the circle"
 
 test "a saved die with too many pips never reaches the table" {
   tab = open_game()
-  tab.store(:local, "progress", `{"history": [{"faces": [9,9,9,9,9,9]}, {"faces": [1,2,3,4,5,6]}]}`)
+  set_save(tab, save_of([[9, 9, 9, 9, 9, 9], [1, 2, 3, 4, 5, 6]]))
   tab.reload()
   expect text_of(tab, ".seat span") == "2 2 2 3 6 6 1 1 4 5 5 5 ? ? ? ? ? ?"
 }
@@ -95,8 +98,8 @@ test "the game goes on when nothing can be saved" {
 // In play, Mint would have had to go between Ruby and Sky.
 test "a circle comes back whole, though the rule would have opened it somewhere else" {
   tab = open_game()
-  dice = `{"faces":[2,2,2,3,6,6]},{"faces":[1,1,4,5,5,5]},{"faces":[3,3,3,4,4,4]},{"faces":[3,3,3,3,4,5]}`
-  tab.store(:local, "progress", `{"order":["ruby","sky","honey","mint"],"history":[` + dice + "]}")
+  dice = whole_game[..3] + [[3, 3, 3, 3, 4, 5]]
+  set_save(tab, save_of(dice, order: "ruby sky honey mint"))
   tab.reload()
   expect text_of(tab, ".seat b") == "Ruby Sky Honey Mint Lilac"
 }
@@ -104,7 +107,7 @@ test "a circle comes back whole, though the rule would have opened it somewhere 
 test "an old save gets its places when its next circle closes" {
   tab = resume_game(3)
   pour(tab, [2, 2, 2, 5, 5])
-  saved = tab.stored(:local, "progress") else panic("it was saved")
+  saved = save_in(tab) else panic("it was saved")
   expect saved.contains(`"order":["sky","honey","ruby","mint"]`)
 }
 
@@ -122,7 +125,7 @@ test "a die that couldn't be saved isn't taken away by a hint in another tab" {
 
 test "a save that's spoiled, erased or set back takes no dice off the table" {
   tab = resume_game(3)
-  tab.store(:local, "progress", each<Text?>("nonsense", none, saved_game(2)))
+  set_save(tab, each<Text?>("nonsense", none, saved_game(2)))
   expect text_of(tab, ".seat b") == "Sky Honey Ruby Mint"
   pour(tab, [2, 2, 2, 5, 5])
   tab.reload()
@@ -145,7 +148,7 @@ test "a tab that missed a longer circle takes it up, and doesn't save its own ov
     tab.press("space")
   }
 
-  tab.store(:local, "progress", saved_game(7), is_heard: false)
+  set_save(tab, saved_game(7), is_heard: false)
   wait(2s)
   if each(true, false) { tab.reload() }
   expect text_of(tab, ".vacant b") == "Rose"
@@ -153,7 +156,7 @@ test "a tab that missed a longer circle takes it up, and doesn't save its own ov
 
 test "New game asks about a circle that this tab hadn't heard of" {
   tab = open_game()
-  tab.store(:local, "progress", saved_game(7), is_heard: false)
+  set_save(tab, saved_game(7), is_heard: false)
   tab.click("New game")
   expect text_of(tab, ".vacant b") == "Rose"
   is_given_up = each(false, true)
@@ -176,8 +179,8 @@ test "a question that was left open doesn't give up the dice that another tab ha
 
 test "Play again takes up a game that another tab has already begun, and asks about that one" {
   tab = resume_game(12)
-  dice = `{"faces":[1,1,4,5,5,5]},{"faces":[3,3,3,4,4,4]},{"faces":[2,2,2,3,6,6]}`
-  tab.store(:local, "progress", `{"history":[` + dice + "]}", is_heard: false)
+  theirs = save_of([[1, 1, 4, 5, 5, 5], [3, 3, 3, 4, 4, 4], [2, 2, 2, 3, 6, 6]])
+  set_save(tab, theirs, is_heard: false)
   tab.click("Play again with new rivals")
   tab.click("Give it up")
   expect text_of(tab, ".vacant b") == "Mint"
@@ -201,7 +204,7 @@ test "Play again's question outlasts the finale, as New game's does" {
 
 test "a save whose counts can go no higher can still be played" {
   tab = open_game()
-  tab.store(:local, "progress", `{"pours": 72057594037927936, "hints": 72057594037927936}`)
+  set_save(tab, save_of([], pours: 72057594037927936, hints: 72057594037927936))
   tab.click("Hint")
   pour(tab, [3, 3, 3, 4, 4])
   expect text_of(tab, ".scorecard dd") == "72057594037927936 72057594037927936 3 –"

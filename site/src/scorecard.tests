@@ -1,5 +1,6 @@
 import test_tabs
-import ./player { finished_save, open_game, pour, resume_game, saved_game, strongest_ever, text_of }
+import ./player { open_game, pour, resume_game, set_save, strongest_ever, text_of }
+import ./sample_games { finished_save, save_of, whole_game }
 
 with test_tabs
 
@@ -15,7 +16,7 @@ test "the twelfth die sets the record for strength, and the eleventh doesn't" {
 
 test "a finished circle in an older save counts, even if it's given up at once" {
   tab = open_game()
-  tab.store(:local, "progress", finished_save(each(true, false)))
+  set_save(tab, finished_save(has_places: each(true, false)))
   tab.reload()
   expect strongest_ever(tab) == "32"
   tab.click(each("New game", "Play again with new rivals"))
@@ -26,7 +27,7 @@ test "a finished circle in an older save counts, even if it's given up at once" 
 
 test "a weaker circle leaves the record alone" {
   tab = open_game()
-  tab.store(:local, "progress", saved_game(11).replace("]}]}", `]}], "strongest_circle": 33}`))
+  set_save(tab, save_of(whole_game[..11], strongest_circle: 33))
   pour(tab, [1, 4, 4, 4, 4])
   expect text_of(tab, ".strength") == "strength 32" and strongest_ever(tab) == "33"
 }

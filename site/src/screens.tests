@@ -1,6 +1,7 @@
 // What's in sight on a small screen, as a dialog opens or a game begins.
 import test_tabs { BrowserTab, css, wait }
-import ./player { choose, open_game, resume_game, saved_game, text_of }
+import ./player { choose, open_game, resume_game, set_save, text_of }
+import ./sample_games { saved_game }
 
 with test_tabs
 
@@ -87,7 +88,7 @@ test "every new game begins with its headline in sight, however it's begun" {
   for (width, height) in screens {
     tab.resize(width, height)
     for (dice, control) in [(2, "New game"), (5, "New game"), (12, "Play again with new rivals")] {
-      tab.store(:local, "progress", saved_game(dice))
+      set_save(tab, saved_game(dice))
       work(tab, control, hand)
       if dice > 2 { work(tab, "Give it up", hand) }
       expect text_of(tab, ".vacant b") == "Honey" and is_in_sight(tab, ".brief h2", width, height)

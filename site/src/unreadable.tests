@@ -1,10 +1,9 @@
 // A page that opens on a save that it can't read.
 import json
-import test_tabs { BrowserTab, css, open_blank_tab }
-import ./die { Die, Pips }
-import ./ladder { first_rivals }
-import ./player { dice_on, finished_save, pour, text_of }
+import test_tabs { BrowserTab, open_blank_tab }
+import ./player { dice_on, pour, set_save, text_of }
 import ./progress { Progress }
+import ./sample_games { circle_of, finished_save, other_game, save_of, todays_save, whole_game }
 
 with test_tabs
 
@@ -18,13 +17,13 @@ fn open_on(save: Str?, browser: Str = "tab") -> BrowserTab {
   tab = open_blank_tab(browser: browser)
   tab.set_frame_rate(10)
   tab.store(:local, "settings", `{"has_sound": false}`)
-  tab.store(:local, "progress", save)
+  set_save(tab, save)
   tab.visit("/")
   tab
 }
 
 fn cut_save() -> Text {
-  save = finished_save(true)
+  save = finished_save()
   save.first_bytes(save.size - 1)
 }
 
@@ -58,11 +57,10 @@ test "no save brings no notice, and nor does one with only a scorecard" {
 }
 
 // It has other rivals than the first game, so it's plain when the player has been started over.
-fn other_game() -> Text {
-  dice: List<[Pips; 6]> = [[2, 2, 2, 2, 6, 7], [1, 1, 4, 5, 5, 5], [3, 3, 3, 4, 4, 4]]
-  history = dice.map(faces => Die { faces })
-  json.encode(Progress { history, order: [:ruby, :sky, :honey], pours: 1, longest_circle: 3 })
-}
+fn sound_save() -> Text { todays_save(circle_of(other_game), pours: 1) }
+
+// Ruby doesn't beat Sky here, so the two make no challenge.
+fn spoiled_save() -> Text { save_of(whole_game[..2].reversed(), longest_circle: 9) }
 
 type Damage = cut | dropped | replaced
 
@@ -78,7 +76,7 @@ fn damaged(save: Str, damage: Damage, at: Int) -> Text {
 // A page is slow to open, so only every ninth save gets one.
 test "wherever a save is damaged, the player is told exactly when they're started over" {
   set_time_limit(120s)
-  save = other_game()
+  save = sound_save()
   damage = each(Damage.cut, :dropped, :replaced)
   for at in 0..save.size {
     text = damaged(save, damage, at)
@@ -94,7 +92,7 @@ test "wherever a save is damaged, the player is told exactly when they're starte
 }
 
 test "dice that can be read but make no game bring the notice, and keep their record" {
-  tab = open_on(json.encode(Progress { history: first_rivals.reversed(), longest_circle: 9 }))
+  tab = open_on(spoiled_save())
   expect dice_on(tab) == first_game and notice(tab) == unreadable
   expect text_of(tab, ".scorecard dd") == "0 0 9 –"
 
@@ -105,20 +103,19 @@ test "dice that can be read but make no game bring the notice, and keep their re
 }
 
 test "a save that loses its rivals is put back, unless an open tab has backed it up as it is" {
-  tab = open_on(other_game())
+  tab = open_on(sound_save())
   dice = dice_on(tab)
   is_heard = each(true, false)
-  spoiled = json.encode(Progress { history: first_rivals.reversed() })
-  tab.store(:local, "progress", spoiled, is_heard: is_heard)
+  set_save(tab, spoiled_save(), is_heard: is_heard)
   expect dice_on(tab) == dice
   tab.reload()
   expect (dice_on(tab), notice(tab)) == if is_heard { (first_game, unreadable) } else { (dice, "") }
 }
 
 test "a save that's damaged while a tab is open comes back, whatever that tab does next" {
-  tab = open_on(other_game())
+  tab = open_on(sound_save())
   dice = dice_on(tab)
-  tab.store(:local, "progress", cut_save(), is_heard: each(true, false))
+  set_save(tab, cut_save(), is_heard: each(true, false))
   if each<Text?>(none, "Hint", "Pour") is some(control) { tab.click(control) }
   expect dice_on(tab) == dice and notice(tab) == ""
   tab.reload()
@@ -137,8 +134,8 @@ test "the notice outlasts a plan, and ends with its button or a new game" {
 }
 
 test "an erased save brings no notice, and isn't put back" {
-  tab = open_on(other_game())
-  tab.store(:local, "progress", none, is_heard: each(true, false))
+  tab = open_on(sound_save())
+  set_save(tab, none, is_heard: each(true, false))
   if each(false, true) { tab.click("Hint") }
   tab.reload()
   expect dice_on(tab) == first_game and notice(tab) == ""
@@ -149,7 +146,7 @@ test "a backup that's behind the save, has no dice or can't be read doesn't hide
   tab.click("Hint")
   match each("behind", "no dice", "unreadable") {
     "behind" => {
-      tab.store(:local, "progress", other_game())
+      set_save(tab, sound_save())
       behind = tab.stored_file("progress.backup") else panic("it was backed up")
       for control in ["New game", "Give it up"] { tab.click(control) }
       tab.store_file("progress.backup", behind.body)
@@ -158,7 +155,7 @@ test "a backup that's behind the save, has no dice or can't be read doesn't hide
     else => {}
   }
 
-  tab.store(:local, "progress", cut_save(), is_heard: false)
+  set_save(tab, cut_save(), is_heard: false)
   tab.reload()
   expect dice_on(tab) == first_game and notice(tab) == unreadable
 }
