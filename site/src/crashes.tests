@@ -1,8 +1,8 @@
 // A browser that's killed loses the latest of the texts that a page has stored, but not its files.
 // test/crash.mjs kills a real one.
 import random
-import test_tabs { BrowserTab, css, open_blank_tab, wait }
-import ./player { dice_on, open_game, pour, resume_game, set_save, text_of }
+import test_tabs { BrowserTab, css, wait }
+import ./player { blank_tab, dice_on, open_game, pour, resume_game, set_save, text_of }
 import ./sample_games { saved_game }
 
 with test_tabs
@@ -17,8 +17,7 @@ fn texts_in(tab: BrowserTab) -> Texts {
 fn crash(tab: BrowserTab, on_disk: Texts) -> BrowserTab {
   wait(2s)
   tab.close()
-  next = open_blank_tab()
-  next.set_frame_rate(10)
+  next = blank_tab()
   for key in next.stored_keys(:local) { next.store(:local, key, none) }
   for (key, text) in on_disk { next.store(:local, key, text) }
   next

@@ -1,7 +1,13 @@
 import test_tabs { BrowserTab }
-import ./player { open_game, open_game_with_sound, pour, text_of }
+import ./player { blank_tab, open_game, pour, text_of }
 
 with test_tabs
+
+fn open_game_with_sound() -> BrowserTab {
+  tab = blank_tab()
+  tab.visit("/")
+  tab
+}
 
 test "sound that's turned off stays off" {
   tab = open_game_with_sound()

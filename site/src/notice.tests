@@ -1,6 +1,8 @@
-import test_tabs { BrowserTab, becomes_true, css, wait }
+import test_tabs { BrowserTab, css, wait }
 import ./die { Pips }
-import ./player { dice_on, open_game, pour, resume_game, set_save, text_of, turn_after_each }
+import ./player {
+  dice_on, is_at_finale, notice, open_game, pour, race, resume_game, set_save, text_of,
+}
 import ./sample_games { other_game, other_mint, save_of, stronger_save, whole_game }
 
 with test_tabs
@@ -8,29 +10,21 @@ with test_tabs
 const mint_replaced = "Another tab got there first, so your Mint (2 2 2 5 5 5) has been replaced."
 const cleared_away = "Another tab began a different game, so this circle was cleared away."
 
-fn notice(tab: BrowserTab) -> Text { text_of(tab, "[role=alert] p") }
-
-// Another tab saves 1 2 2 5 5 6, unheard, while this one pours.
-fn race_for_mint(faces: [Int; 5]) -> BrowserTab {
-  tab = resume_game(3)
-  tab.press("space")
-  set_save(tab, save_of(other_mint), is_heard: false)
-  turn_after_each(tab, faces)
-  expect becomes_true(5s, () => tab.is_visible("Mint: 1 2 2 5 5 6"))
-  tab
-}
-
 test "a tab whose die was beaten to its seat says so, until Space starts a pour" {
   set_time_limit(120s)
-  tab = race_for_mint(each([2, 2, 2, 5, 5], [5, 2, 5, 2, 5]))
-  expect notice(tab) == mint_replaced
+  tab = resume_game(3)
+  race(tab, each([2, 2, 2, 5, 5], [5, 2, 5, 2, 5]), save_of(other_mint))
+  expect tab.is_visible("Mint: 1 2 2 5 5 6") and notice(tab) == mint_replaced
   tab.press("space")
   expect text_of(tab, "#pour") == "Turn the die" and notice(tab) == ""
 }
 
 test "there's no notice if the die that got there first is a twin" {
   set_time_limit(120s)
-  expect notice(race_for_mint([6, 5, 5, 2, 2])) == ""
+  tab = resume_game(3)
+  race(tab, [6, 5, 5, 2, 2], save_of(other_mint))
+  expect tab.is_visible("Mint: 1 2 2 5 5 6") and notice(tab) == ""
+  expect text_of(tab, ".vacant b") == "Lilac"
 }
 
 test "there's no notice in either tab when one follows the other to a longer circle" {
@@ -167,7 +161,7 @@ test "a new game that's agreed to brings no notice, though it finds another tab'
 test "the finale shows the notice too" {
   tab = lose_mint()
   set_save(tab, save_of(whole_game))
-  expect tab.is_visible("Play again with new rivals")
+  expect is_at_finale(tab)
   expect notice(tab) == "Another tab got there first, so your Mint (1 2 2 5 5 6) has been replaced."
   tab.click("Dismiss")
   expect notice(tab) == "" and dice_on(tab).size == 12

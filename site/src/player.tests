@@ -1,18 +1,21 @@
 // What the page tests share: a player who pours by watching the funnel.
-import test_tabs { BrowserTab, css, open_tab, wait }
+import test_tabs { BrowserTab, css, open_blank_tab, wait }
 import ./sample_games { saved_game }
 
-// The simulated browser has no audio, and a test that makes a sound moves to Chromium, which is
-// slow.
-pub fn open_game() -> BrowserTab {
-  tab = open_game_with_sound()
-  tab.store(:local, "settings", `{"has_sound": false}`)
+// It has few frames, since each one has to be run.
+pub fn blank_tab(browser: Str = "tab") -> BrowserTab {
+  tab = open_blank_tab(browser: browser)
+  tab.set_frame_rate(10)
   tab
 }
 
-pub fn open_game_with_sound() -> BrowserTab {
-  tab = open_tab("/")
-  tab.set_frame_rate(10)
+// The page opens on `save`, or else on whatever that browser has. The sound is off, since a test
+// that makes one moves to Chromium, which is slow.
+pub fn open_game(save: Str? = none, browser: Str = "tab") -> BrowserTab {
+  tab = blank_tab(browser: browser)
+  tab.store(:local, "settings", `{"has_sound": false}`)
+  if save is not none { set_save(tab, save) }
+  tab.visit("/")
   tab
 }
 
@@ -20,6 +23,10 @@ pub fn text_of(tab: BrowserTab, selector: Str) -> Text { tab.texts(css(selector)
 
 // Each die's name and faces, wherever it sits.
 pub fn dice_on(tab: BrowserTab) -> List<Text> { tab.texts(css(".seat:not(.vacant)")).sorted() }
+
+pub fn notice(tab: BrowserTab) -> Text { text_of(tab, "[role=alert] p") }
+
+pub fn is_at_finale(tab: BrowserTab) -> Bool { tab.is_visible("Play again with new rivals") }
 
 pub fn pips_left(tab: BrowserTab) -> Int {
   text_of(tab, ".supply").to_int() else panic("the funnel shows no number")
@@ -54,10 +61,19 @@ pub fn set_save(tab: BrowserTab, save: Str?, is_heard: Bool = true) {
   tab.store(:local, save_key, save, is_heard: is_heard)
 }
 
+// The page opens, and then takes up that many dice of the whole game.
 pub fn resume_game(dice: Int) -> BrowserTab {
   tab = open_game()
   set_save(tab, saved_game(dice))
   tab
+}
+
+// Another tab saves `theirs`, unheard, while this one pours these five faces and lets the die set.
+pub fn race(tab: BrowserTab, faces: [Int; 5], theirs: Str) {
+  tab.press("space")
+  set_save(tab, theirs, is_heard: false)
+  turn_after_each(tab, faces)
+  wait(2s)
 }
 
 pub fn strongest_ever(tab: BrowserTab) -> Text { text_of(tab, ".scorecard div:last-child dd") }

@@ -1,8 +1,8 @@
 // Pouring a die again, as the player sees it. repour.tests has the rule.
 import test_tabs { BrowserTab, css, open_blank_tab, wait }
 import ./player {
-  choose, choose_to_pour_again, let_pips_land, open_game, pips_left, pour, set_save, strongest_ever,
-  text_of,
+  choose, choose_to_pour_again, is_at_finale, let_pips_land, open_game, pips_left, pour, set_save,
+  strongest_ever, text_of,
 }
 import ./sample_games { finished_save }
 
@@ -23,8 +23,6 @@ fn ring(tab: BrowserTab) -> Text { text_of(tab, ".seat b, .seat span") }
 fn marked(tab: BrowserTab) -> Text { text_of(tab, ".seat:has(.offered) b") }
 
 const no_single_pour = "No single pour can make this circle stronger."
-
-fn is_at_finale(tab: BrowserTab) -> Bool { tab.is_visible("Play again with new rivals") }
 
 test "each die of a saved circle is offered, with its count, or says why it isn't" {
   set_time_limit(120s)

@@ -1,8 +1,8 @@
 // Tabs that pour dice again at the same time.
 import test_tabs { BrowserTab, becomes_true, css, wait }
 import ./player {
-  choose_to_pour_again, dice_on, open_game, pips_left, pour, resume_game, set_save, strongest_ever,
-  text_of, turn_after_each,
+  choose_to_pour_again, dice_on, is_at_finale, notice, open_game, pips_left, pour, race,
+  resume_game, set_save, strongest_ever, text_of, turn_after_each,
 }
 import ./sample_games {
   finished_order, finished_save, save_of, saved_game, stronger_save, whole_game,
@@ -10,34 +10,28 @@ import ./sample_games {
 
 with test_tabs
 
-fn notice(tab: BrowserTab) -> Text { text_of(tab, "[role=alert] p") }
+fn rose_for_40() -> Text { stronger_save(:rose, [0, 4, 4, 4, 4, 5]) }
+
+fn ruby_for_36() -> Text { stronger_save(:ruby, [1, 2, 2, 2, 7, 7]) }
 
 fn mint_and_rose(tab: BrowserTab) -> Text { text_of(tab, "#seat-mint span, #seat-rose span") }
-
-// Another tab saves Rose for 40, unheard, while this one pours Mint.
-fn race_rose(tab: BrowserTab, mint: [Int; 5]) {
-  choose_to_pour_again(tab, "Mint")
-  tab.press("space")
-  set_save(tab, stronger_save(:rose, [0, 4, 4, 4, 4, 5]), is_heard: false)
-  turn_after_each(tab, mint)
-  expect becomes_true(5s, () => text_of(tab, ".strength") != "strength 32")
-  wait(1s)
-}
 
 test "of two circles that are as strong, the one that was saved first wins" {
   set_time_limit(120s)
   tab = resume_game(12)
-  race_rose(tab, [2, 2, 2, 3, 3])
+  choose_to_pour_again(tab, "Mint")
+  race(tab, [2, 2, 2, 3, 3], rose_for_40())
   expect notice(tab) == "Another tab got there first, so your Mint (2 2 2 3 3 9) has been replaced."
   if each(false, true) { tab.reload() }
-  expect tab.is_visible("Play again with new rivals")
+  expect is_at_finale(tab)
   expect mint_and_rose(tab) == "2 2 2 5 5 5 0 4 4 4 4 5" and strongest_ever(tab) == "40"
 }
 
 test "a stronger circle wins in both tabs, and isn't mixed with the other" {
   set_time_limit(120s)
   (tab, other) = (resume_game(12), open_game())
-  race_rose(tab, [3, 3, 3, 3, 3])
+  choose_to_pour_again(tab, "Mint")
+  race(tab, [3, 3, 3, 3, 3], rose_for_40())
   expect text_of(tab, ".brief h2") == "Stronger: from 32 to 44!" and notice(tab) == ""
   for each_tab in [tab, other, open_game()] {
     expect mint_and_rose(each_tab) == "3 3 3 3 3 6 2 2 3 4 5 5"
@@ -54,7 +48,7 @@ test "a tab that takes up a save drops the die that it was pouring again" {
   second.press("space")
   if each(false, true) { first.press("space") }
   turn_after_each(second, [0, 4, 4, 4, 4])
-  expect becomes_true(5s, () => first.is_visible("Play again with new rivals"))
+  expect becomes_true(5s, () => is_at_finale(first))
   expect notice(first)
     == "Another tab got there first, so your Rose (2 2 3 4 5 5) has been replaced."
   wait(10s)
@@ -96,7 +90,7 @@ test "a new game asks again if another tab has made the circle stronger meanwhil
   tab = resume_game(12)
   choose_to_pour_again(tab, "Mint")
   tab.click("New game")
-  set_save(tab, stronger_save(:rose, [0, 4, 4, 4, 4, 5]), is_heard: false)
+  set_save(tab, rose_for_40(), is_heard: false)
   tab.click("Give it up")
   expect text_of(tab, ".strength") == "strength 40"
   tab.click("Give it up")
@@ -128,10 +122,8 @@ test "a new Ruby that another tab's circle outdoes gives way to the dealt one, w
   set_time_limit(120s)
   tab = resume_game(12)
   choose_to_pour_again(tab, "Ruby")
-  tab.press("space")
-  set_save(tab, stronger_save(:rose, [0, 4, 4, 4, 4, 5]), is_heard: false)
-  turn_after_each(tab, [1, 2, 2, 2, 7])
-  expect becomes_true(5s, () => text_of(tab, ".strength") == "strength 40")
+  race(tab, [1, 2, 2, 2, 7], rose_for_40())
+  expect text_of(tab, ".strength") == "strength 40"
   expect notice(tab) == "Another tab got there first, so your Ruby (1 2 2 2 7 7) has been replaced."
   expect ruby_and_sky(tab) == "2 2 2 3 6 6 1 1 4 5 5 5"
 }
@@ -140,10 +132,7 @@ test "a stronger circle is saved over one with a new Ruby, and isn't mixed with 
   set_time_limit(120s)
   tab = resume_game(12)
   choose_to_pour_again(tab, "Mint")
-  tab.press("space")
-  set_save(tab, stronger_save(:ruby, [1, 2, 2, 2, 7, 7]), is_heard: false)
-  turn_after_each(tab, [3, 3, 3, 3, 3])
-  wait(5s)
+  race(tab, [3, 3, 3, 3, 3], ruby_for_36())
   for each_tab in [tab, open_game()] {
     expect text_of(each_tab, ".strength") == "strength 44" and notice(each_tab) == ""
     expect ruby_and_sky(each_tab) == "2 2 2 3 6 6 1 1 4 5 5 5"
@@ -152,7 +141,7 @@ test "a stronger circle is saved over one with a new Ruby, and isn't mixed with 
 
 test "a shorter circle takes up a new Ruby without a notice, and keeps it if the save is set back" {
   tab = resume_game(each(2, 7))
-  set_save(tab, stronger_save(:ruby, [1, 2, 2, 2, 7, 7]))
+  set_save(tab, ruby_for_36())
   for save in [finished_save(), saved_game(7), saved_game(2)] {
     set_save(tab, save)
     expect ruby_and_sky(tab) == "1 2 2 2 7 7 1 1 4 5 5 5" and notice(tab) == ""
@@ -161,7 +150,7 @@ test "a shorter circle takes up a new Ruby without a notice, and keeps it if the
 
 test "a new game after a new Ruby begins in both tabs, with the rivals that it was dealt" {
   (first, second) = (open_game(), open_game())
-  set_save(first, stronger_save(:ruby, [1, 2, 2, 2, 7, 7]))
+  set_save(first, ruby_for_36())
   first.click("Play again with new rivals")
   first.click("Give it up")
   expect dice_on(first).size == 2 and dice_on(first) == dice_on(second)

@@ -1,6 +1,6 @@
 import test_tabs { css, wait }
 import ./player {
-  let_pips_land, open_game, pips_left, pour, resume_game, save_in, set_save, text_of,
+  let_pips_land, open_game, pips_left, pour, race, resume_game, save_in, set_save, text_of,
 }
 import ./sample_games { save_of, saved_game, whole_game }
 
@@ -142,14 +142,7 @@ test "a new game in one tab begins in the other too" {
 
 test "a tab that missed a longer circle takes it up, and doesn't save its own over it" {
   tab = open_game()
-  tab.press("space")
-  for pips in [3, 3, 3, 4, 4] {
-    let_pips_land(tab, pips)
-    tab.press("space")
-  }
-
-  set_save(tab, saved_game(7), is_heard: false)
-  wait(2s)
+  race(tab, [3, 3, 3, 4, 4], saved_game(7))
   if each(true, false) { tab.reload() }
   expect text_of(tab, ".vacant b") == "Rose"
 }

@@ -1,7 +1,7 @@
 // A page that opens on a save that it can't read.
 import json
-import test_tabs { BrowserTab, open_blank_tab }
-import ./player { dice_on, pour, set_save, text_of }
+import test_tabs
+import ./player { dice_on, notice, open_game, pour, set_save, text_of }
 import ./progress { Progress }
 import ./sample_games { circle_of, finished_save, other_game, save_of, todays_save, whole_game }
 
@@ -10,25 +10,13 @@ with test_tabs
 const unreadable = "Your saved game couldn't be read, so this is a new one."
 const first_game: List<Text> = ["Ruby 2 2 2 3 6 6", "Sky 1 1 4 5 5 5"]
 
-fn notice(tab: BrowserTab) -> Text { text_of(tab, "[role=alert] p") }
-
-// It's the only save that this browser has.
-fn open_on(save: Str?, browser: Str = "tab") -> BrowserTab {
-  tab = open_blank_tab(browser: browser)
-  tab.set_frame_rate(10)
-  tab.store(:local, "settings", `{"has_sound": false}`)
-  set_save(tab, save)
-  tab.visit("/")
-  tab
-}
-
 fn cut_save() -> Text {
   save = finished_save()
   save.first_bytes(save.size - 1)
 }
 
 test "a save that's cut short brings a notice, which goes as a pour starts" {
-  tab = open_on(cut_save())
+  tab = open_game(save: cut_save())
   expect dice_on(tab) == first_game and notice(tab) == unreadable
   tab.press("space")
   expect notice(tab) == ""
@@ -39,7 +27,7 @@ test "a save that's cut short brings a notice, which goes as a pour starts" {
 }
 
 test "the notice comes each time that the page opens, until play has replaced the save" {
-  tab = open_on(cut_save())
+  tab = open_game(save: cut_save())
   tab.click("Dismiss")
   tab.reload()
   expect notice(tab) == unreadable
@@ -49,7 +37,7 @@ test "the notice comes each time that the page opens, until play has replaced th
 }
 
 test "no save brings no notice, and nor does one with only a scorecard" {
-  tab = open_on(none)
+  tab = open_game()
   expect dice_on(tab) == first_game and notice(tab) == ""
   tab.click("Hint")
   tab.reload()
@@ -85,14 +73,14 @@ test "wherever a save is damaged, the player is told exactly when they're starte
     }
 
     if at % 9 != 3 * Int(damage) { continue }
-    tab = open_on(text, browser: "{at}")
+    tab = open_game(save: text, browser: "{at}")
     expect notice(tab) == (if dice_on(tab) == first_game { unreadable } else { "" })
     tab.close()
   }
 }
 
 test "dice that can be read but make no game bring the notice, and keep their record" {
-  tab = open_on(spoiled_save())
+  tab = open_game(save: spoiled_save())
   expect dice_on(tab) == first_game and notice(tab) == unreadable
   expect text_of(tab, ".scorecard dd") == "0 0 9 –"
 
@@ -103,7 +91,7 @@ test "dice that can be read but make no game bring the notice, and keep their re
 }
 
 test "a save that loses its rivals is put back, unless an open tab has backed it up as it is" {
-  tab = open_on(sound_save())
+  tab = open_game(save: sound_save())
   dice = dice_on(tab)
   is_heard = each(true, false)
   set_save(tab, spoiled_save(), is_heard: is_heard)
@@ -113,7 +101,7 @@ test "a save that loses its rivals is put back, unless an open tab has backed it
 }
 
 test "a save that's damaged while a tab is open comes back, whatever that tab does next" {
-  tab = open_on(sound_save())
+  tab = open_game(save: sound_save())
   dice = dice_on(tab)
   set_save(tab, cut_save(), is_heard: each(true, false))
   if each<Text?>(none, "Hint", "Pour") is some(control) { tab.click(control) }
@@ -124,7 +112,7 @@ test "a save that's damaged while a tab is open comes back, whatever that tab do
 }
 
 test "the notice outlasts a plan, and ends with its button or a new game" {
-  tab = open_on(cut_save())
+  tab = open_game(save: cut_save())
   tab.click("Hint")
   expect notice(tab) == unreadable
   tab.click(each("Dismiss", "New game"))
@@ -134,7 +122,7 @@ test "the notice outlasts a plan, and ends with its button or a new game" {
 }
 
 test "an erased save brings no notice, and isn't put back" {
-  tab = open_on(sound_save())
+  tab = open_game(save: sound_save())
   set_save(tab, none, is_heard: each(true, false))
   if each(false, true) { tab.click("Hint") }
   tab.reload()
@@ -142,7 +130,7 @@ test "an erased save brings no notice, and isn't put back" {
 }
 
 test "a backup that's behind the save, has no dice or can't be read doesn't hide the damage" {
-  tab = open_on(none)
+  tab = open_game()
   tab.click("Hint")
   match each("behind", "no dice", "unreadable") {
     "behind" => {
