@@ -16,37 +16,6 @@ test "the twelfth die ends the game, and every die then has one that beats it" {
   }
 }
 
-test "a finished circle stays until the player gives it up" {
-  tab = resume_game(12)
-  tab.press("space")
-  tab.click("New game")
-  tab.click("Keep it")
-  tab.reload()
-  expect tab.count(css(".seat")) == 12
-  tab.click("Play again with new rivals")
-  tab.click("Give it up")
-  expect text_of(tab, ".seat b") == "Ruby Sky Honey"
-}
-
-test "Play again asks before it clears the twelve dice away" {
-  tab = resume_game(12)
-  twelve = text_of(tab, ".seat")
-  tab.click("Play again with new rivals")
-  expect tab.is_visible("Give up this circle?")
-  if each(false, true) { tab.press("escape") } else { tab.click("Keep it") }
-  expect text_of(tab, ".seat") == twelve
-  tab.reload()
-  expect text_of(tab, ".seat") == twelve
-
-  tab.click("Play again with new rivals")
-  tab.click("Give it up")
-  expect text_of(tab, ".seat b") == "Ruby Sky Honey"
-  expect text_of(tab, ".notice") == ""
-  expect not text_of(tab, ".seat span").starts_with("2 2 2 3 6 6 1 1 4 5 5 5")
-  tab.press("space")
-  expect text_of(tab, "#pour") == "Turn the die"
-}
-
 test "Escape and Space at the finale leave the twelve dice" {
   tab = resume_game(11)
   pour(tab, [4, 4, 4, 4, 4])

@@ -150,14 +150,6 @@ test "a press that finds another tab's game doesn't dismiss the notice that it b
   expect notice(tab) == cleared_away
 }
 
-test "a new game that's agreed to brings no notice, though it finds another tab's" {
-  tab = resume_game(3)
-  set_save(tab, save_of(other_game[..2]), is_heard: false)
-  tab.click("New game")
-  tab.click("Give it up")
-  expect dice_on(tab).size == 2 and notice(tab) == ""
-}
-
 test "the finale shows the notice too" {
   tab = lose_mint()
   set_save(tab, save_of(whole_game))

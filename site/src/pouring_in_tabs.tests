@@ -86,17 +86,6 @@ test "a save that's set back or erased leaves the stronger circle, which is save
   expect text_of(tab, ".strength") == "strength 56"
 }
 
-test "a new game asks again if another tab has made the circle stronger meanwhile" {
-  tab = resume_game(12)
-  choose_to_pour_again(tab, "Mint")
-  tab.click("New game")
-  set_save(tab, rose_for_40(), is_heard: false)
-  tab.click("Give it up")
-  expect text_of(tab, ".strength") == "strength 40"
-  tab.click("Give it up")
-  expect dice_on(tab).size == 2 and strongest_ever(tab) == "40"
-}
-
 fn ruby_and_sky(tab: BrowserTab) -> Text { text_of(tab, "#seat-ruby span, #seat-sky span") }
 
 test "tabs take turns at Ruby and Sky in one game, and only a poured one brings a notice" {

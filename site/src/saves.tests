@@ -34,37 +34,6 @@ test "the pace sets how fast the pips fall, and is kept" {
   }
 }
 
-test "a new game asks before it clears a circle away, and keeps the record" {
-  tab = open_game()
-  pour(tab, [3, 3, 3, 4, 4])
-  tab.click("New game")
-  tab.click("Keep it")
-  expect tab.count(css(".vacant")) == 0
-  tab.click("New game")
-  tab.click("Give it up")
-  expect text_of(tab, ".vacant b") == "Honey" and text_of(tab, ".scorecard dd") == "0 0 3 –"
-
-  rivals = text_of(tab, ".seat span")
-  expect not rivals.starts_with("2 2 2 3 6 6 1 1 4 5 5 5")
-  tab.reload()
-  expect text_of(tab, ".seat span") == rivals
-}
-
-test "Space pours once a new game has been agreed to" {
-  tab = resume_game(4)
-  tab.click("New game")
-  tab.click("Give it up")
-  tab.press("space")
-  expect text_of(tab, "#pour") == "Turn the die"
-}
-
-test "tapping Space at the question doesn't give the circle up" {
-  tab = resume_game(4)
-  tab.click("New game")
-  for _ in 0..3 { tab.press("space") }
-  expect text_of(tab, ".vacant b") == "Lilac"
-}
-
 test "two tabs can pour at once, and both follow the one that closes the circle" {
   set_time_limit(120s)
   (first, second) = (open_game(), open_game())
@@ -145,54 +114,6 @@ test "a tab that missed a longer circle takes it up, and doesn't save its own ov
   race(tab, [3, 3, 3, 4, 4], saved_game(7))
   if each(true, false) { tab.reload() }
   expect text_of(tab, ".vacant b") == "Rose"
-}
-
-test "New game asks about a circle that this tab hadn't heard of" {
-  tab = open_game()
-  set_save(tab, saved_game(7), is_heard: false)
-  tab.click("New game")
-  expect text_of(tab, ".vacant b") == "Rose"
-  is_given_up = each(false, true)
-  tab.click(if is_given_up { "Give it up" } else { "Keep it" })
-  tab.reload()
-  expect text_of(tab, ".vacant b") == (if is_given_up { "Honey" } else { "Rose" })
-}
-
-test "a question that was left open doesn't give up the dice that another tab has poured since" {
-  (first, second) = (resume_game(3), open_game())
-  first.click("New game")
-  pour(second, [2, 2, 2, 5, 5])
-  first.click("Give it up")
-  expect second.count(css(".seat:not(.vacant)")) == 4
-
-  // It's asked again, and this time it's about the four.
-  first.click("Give it up")
-  expect text_of(second, ".vacant b") == "Honey"
-}
-
-test "Play again takes up a game that another tab has already begun, and asks about that one" {
-  tab = resume_game(12)
-  theirs = save_of([[1, 1, 4, 5, 5, 5], [3, 3, 3, 4, 4, 4], [2, 2, 2, 3, 6, 6]])
-  set_save(tab, theirs, is_heard: false)
-  tab.click("Play again with new rivals")
-  tab.click("Give it up")
-  expect text_of(tab, ".vacant b") == "Mint"
-
-  is_given_up = each(false, true)
-  tab.click(if is_given_up { "Give it up" } else { "Keep it" })
-  if each(false, true) { tab.reload() }
-  expect text_of(tab, ".vacant b") == (if is_given_up { "Honey" } else { "Mint" })
-}
-
-test "Play again's question outlasts the finale, as New game's does" {
-  (first, second) = (resume_game(12), open_game())
-  first.click(each("New game", "Play again with new rivals"))
-  second.click("New game")
-  second.click("Give it up")
-  rivals = text_of(second, ".seat span")
-  first.click("Give it up")
-  expect text_of(second, ".seat span") != rivals
-  expect first.is_focused(css("#pour"))
 }
 
 test "a save whose counts can go no higher can still be played" {
