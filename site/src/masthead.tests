@@ -1,5 +1,5 @@
-import test_tabs { BrowserTab }
-import ./player { blank_tab, open_game, pour, text_of }
+import test_tabs { BrowserTab, wait }
+import ./player { blank_tab, open_game, pips_left, pour, resume_game, text_of }
 
 with test_tabs
 
@@ -52,3 +52,19 @@ test "the pace is shared by tabs, and outlasts a new game" {
 }
 
 fn pace_in(tab: BrowserTab) -> Text { text_of(tab, ".segmented [aria-pressed=true]") }
+
+// In 4.9 seconds these paces make 6, 9, 14 and 15 whole beats, and the first pip lands on the
+// third.
+test "the pace sets how fast the pips fall, and is kept" {
+  for (pace, dice, left) in [
+    ("Gentle", 2, 17), ("Steady", 2, 14), ("Steady", 7, 9), ("Brisk", 2, 8),
+  ] {
+    tab = resume_game(dice)
+    tab.click(pace)
+    tab.reload()
+    tab.press("space")
+    wait(4900ms)
+    expect pips_left(tab) == left
+    tab.close()
+  }
+}

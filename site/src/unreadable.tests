@@ -79,6 +79,13 @@ test "wherever a save is damaged, the player is told exactly when they're starte
   }
 }
 
+test "a saved die with too many pips never reaches the table" {
+  tab = open_game()
+  set_save(tab, save_of([[9, 9, 9, 9, 9, 9], [1, 2, 3, 4, 5, 6]]))
+  tab.reload()
+  expect text_of(tab, ".seat span") == "2 2 2 3 6 6 1 1 4 5 5 5 ? ? ? ? ? ?"
+}
+
 test "dice that can be read but make no game bring the notice, and keep their record" {
   tab = open_game(save: spoiled_save())
   expect dice_on(tab) == first_game and notice(tab) == unreadable
