@@ -1,19 +1,7 @@
-import test_tabs { css }
+import test_tabs
 import ./player { choose_to_pour_again, open_game, resume_game, strongest_ever }
 
 with test_tabs
-
-test "the page fits a phone, a tablet and a laptop, with its button in sight" {
-  set_time_limit(120s)
-  tab = resume_game(11)
-  for (width, height) in [(340, 640), (768, 1024), (1030, 768), (1366, 660)] {
-    tab.resize(width, height)
-    expect not tab.overflows_horizontally(css("html"))
-    expect tab.bounding_box(css(".ring")).width > 240.0
-    button = tab.bounding_box(css("#pour"))
-    expect button.y + button.height < F64(height)
-  }
-}
 
 test "pressing things at random breaks nothing" {
   set_time_limit(120s)

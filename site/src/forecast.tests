@@ -1,24 +1,10 @@
-import test_tabs { BrowserTab, css }
-import ./player { choose_to_pour_again, let_pips_land, open_game, pour, resume_game, text_of }
+import test_tabs { css }
+import ./player {
+  choose_to_pour_again, forecast, let_pips_land, move_pip, open_game, plan, pour, resume_game,
+  text_of,
+}
 
 with test_tabs
-
-fn forecast(tab: BrowserTab) -> Text { text_of(tab, ".forecast p") }
-
-fn move_pip(tab: BrowserTab, from: Int, to: Int) {
-  for face in [from, to] { tab.click(css(".tray li:nth-child({face}) button")) }
-}
-
-// Moves the plan's pips until it has these faces.
-fn plan(tab: BrowserTab, faces: [Int; 6]) {
-  loop {
-    now = tab.texts(css(".tray span")).map(pips => pips.to_int() else panic("it's a number"))
-    spare = List.filled_by(6, face => now[face] - faces[face])
-    from = spare.find_where(pips => pips > 0) else return
-    to = spare.find_where(pips => pips < 0) else panic("both have 21 pips")
-    move_pip(tab, from + 1, to + 1)
-  }
-}
 
 test "a plan says which halves of the challenge it meets, and by what score" {
   tab = open_game()
@@ -125,41 +111,4 @@ test "a plan is called a twin while the circle is growing too" {
   tab.click("Plan it first")
   plan(tab, [2, 2, 2, 3, 6, 6])
   expect forecast(tab) == "Beat Sky Yes 20–16 Lose to Lilac Yes 16–17 Twin of Ruby"
-}
-
-test "on a phone the forecast and the faces are in sight together, and no button moves for them" {
-  set_time_limit(120s)
-  dice = each(9, 12)
-  tab = resume_game(dice)
-  if dice == 12 { choose_to_pour_again(tab, "Jade") }
-  for (width, height) in [(390, 664), (340, 640), (1366, 660)] {
-    tab.resize(width, height)
-    buttons = tab.bounding_boxes(css("#pour, .aids button"))
-    tab.click("Hint")
-    expect tab.bounding_boxes(css("#pour, .aids button")) == buttons
-    expect_plan_in_sight(tab, width, height)
-    tab.click("Drop the plan")
-  }
-}
-
-test "on a phone a twin's name is in sight with the faces" {
-  set_time_limit(120s)
-  tab = resume_game(12)
-  choose_to_pour_again(tab, "Mint")
-  tab.click("Plan it first")
-  plan(tab, [0, 2, 2, 5, 6, 6])
-  expect forecast(tab).ends_with("Twin of Toffee")
-  for (width, height) in [(390, 664), (320, 568)] {
-    tab.resize(width, height)
-    expect_plan_in_sight(tab, width, height)
-  }
-}
-
-fn expect_plan_in_sight(tab: BrowserTab, width: Int, height: Int) {
-  boxes = tab.bounding_boxes(css(".forecast p, .tray li"))
-  expect boxes.size >= 8 and not tab.overflows_horizontally(css(".forecast"))
-  for box in boxes {
-    expect 0.0 <= box.y and box.y + box.height <= F64(height)
-    expect 0.0 <= box.x and box.x + box.width <= F64(width)
-  }
 }

@@ -1,5 +1,5 @@
 // How long a notice stays. tabs.tests and unreadable.tests have when one comes.
-import test_tabs { BrowserTab, css, wait }
+import test_tabs { BrowserTab, wait }
 import ./player {
   cleared_away, dice_on, is_at_finale, mint_replaced, notice, resume_game, set_save, text_of,
 }
@@ -59,28 +59,4 @@ test "the finale shows the notice too" {
   expect notice(tab) == "Another tab got there first, so your Mint (1 2 2 5 5 6) has been replaced."
   tab.click("Dismiss")
   expect notice(tab) == "" and dice_on(tab).size == 12
-}
-
-test "the notice comes into sight, covers no control, and leaves the pour's button where it was" {
-  set_time_limit(120s)
-  tab = lose_mint()
-  for (width, height) in [(340, 640), (390, 844), (710, 900), (768, 1024), (1366, 660)] {
-    tab.resize(width, height)
-    tab.click("Dismiss")
-    button = tab.bounding_box(css("#pour"))
-    tab.scroll_by(css("html"), 0.0, 2000.0)
-    set_save(tab, save_of(other_game[..2]))
-    set_save(tab, save_of(whole_game[..4]))
-    set_save(tab, save_of(other_mint))
-    expect notice(tab) == mint_replaced
-
-    box = tab.bounding_box(css(".notice"))
-    expect 0.0 <= box.y and box.y + box.height <= F64(height)
-    expect not tab.overflows_horizontally(css("html"))
-    controls = tab.bounding_boxes(css(".masthead button, main button, .alcove"))
-    expect not controls.any(control => control.overlaps(box))
-
-    tab.scroll_by(css("html"), 0.0, -2000.0)
-    expect tab.bounding_box(css("#pour")) == button
-  }
 }

@@ -87,3 +87,20 @@ pub fn choose_to_pour_again(tab: BrowserTab, name: Str) {
   choose(tab, name)
   tab.click("Pour {name} again")
 }
+
+pub fn move_pip(tab: BrowserTab, from: Int, to: Int) {
+  for face in [from, to] { tab.click(css(".tray li:nth-child({face}) button")) }
+}
+
+// Moves the plan's pips until it has these faces.
+pub fn plan(tab: BrowserTab, faces: [Int; 6]) {
+  loop {
+    now = tab.texts(css(".tray span")).map(pips => pips.to_int() else panic("it's a number"))
+    spare = List.filled_by(6, face => now[face] - faces[face])
+    from = spare.find_where(pips => pips > 0) else return
+    to = spare.find_where(pips => pips < 0) else panic("both have 21 pips")
+    move_pip(tab, from + 1, to + 1)
+  }
+}
+
+pub fn forecast(tab: BrowserTab) -> Text { text_of(tab, ".forecast p") }

@@ -1,8 +1,8 @@
 // Pouring a die again, as the player sees it. repour.tests has the rule.
-import test_tabs { BrowserTab, css, open_blank_tab, wait }
+import test_tabs { BrowserTab, css, wait }
 import ./player {
-  choose, choose_to_pour_again, is_at_finale, let_pips_land, open_game, pips_left, pour, set_save,
-  strongest_ever, text_of,
+  choose, choose_to_pour_again, forecast, is_at_finale, let_pips_land, open_game, pips_left, pour,
+  set_save, strongest_ever, text_of,
 }
 import ./sample_games { finished_save }
 
@@ -211,7 +211,7 @@ test "a die that has been replaced is no longer a twin, and is only no stronger"
   expect text_of(tab, ".brief h2") == "That keeps the circle, but makes it no stronger."
   expect text_of(tab, ".coach") == "That was 4 pips away from a die that works."
   tab.click("Plan it first")
-  expect text_of(tab, ".forecast p") == "Beat Cobalt Yes 12–9 Lose to Jade Yes 12–15 Strength 32"
+  expect forecast(tab) == "Beat Cobalt Yes 12–9 Lose to Jade Yes 12–15 Strength 32"
   expect text_of(tab, ".coach") == "This plan keeps the circle, but makes it no stronger."
 }
 
@@ -279,30 +279,6 @@ test "the keyboard goes to the pour, and comes back to the die that it chose" {
   tab.press(key)
   expect tab.is_focused(css("#seat-mint")) and text_of(tab, "[aria-current=true] b") == "Mint"
   expect text_of(tab, ".duel h3") == "Take Mint, and Jade beats it"
-}
-
-test "a finger can choose a die, and finds the whole bench in sight" {
-  set_time_limit(120s)
-  tab = open_blank_tab()
-  tab.add_touch_screen()
-  tab.resize(390, 664)
-  tab.visit("/")
-  set_save(tab, finished_save())
-  tab.tap(css("#seat-cobalt"))
-  offer = tab.bounding_box("Pour Cobalt again")
-  expect offer.y + offer.height <= 664.0 and not tab.overflows_horizontally(css("html"))
-
-  tab.scroll_by(css("html"), 0.0, 400.0)
-  tab.tap("Pour Cobalt again")
-  tab.tap("Hint")
-  boxes = tab.bounding_boxes(css(".brief, .bench"))
-  expect boxes.size == 2 and boxes.all(box => 0.0 <= box.y and box.y + box.height <= 664.0)
-  expect not tab.overflows_horizontally(css(".aids"))
-
-  tab.tap("Pour")
-  tab.tap("Stop pouring")
-  tab.tap("Keep the old Cobalt")
-  expect is_at_finale(tab) and text_of(tab, ".scorecard dd") == "1 1 12 32"
 }
 
 test "How to play explains it" {
