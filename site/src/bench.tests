@@ -58,14 +58,6 @@ test "a pour waits while its tab is hidden" {
   expect pips_left(tab) == 19
 }
 
-test "a key that's held down counts as one press" {
-  tab = open_game()
-  tab.key_down("space")
-  for _ in 0..3 { tab.key_repeat("space") }
-  tab.key_up("space")
-  expect text_of(tab, "#pour") == "Turn the die" and text_of(tab, ".caption") == "to pour on face 1"
-}
-
 test "five presses before a pip lands leave all 21 to the sixth face" {
   tab = open_game()
   tab.press("space")

@@ -1,5 +1,5 @@
 import test_tabs { css, wait }
-import ./player { open_game, pips_left, pour, text_of }
+import ./player { open_game, pour, text_of }
 
 with test_tabs
 
@@ -23,15 +23,6 @@ test "a die can't be chosen in the middle of a pour" {
   expect not tab.is_disabled("Sky: 1 1 4 5 5 5")
   tab.press("space")
   expect tab.is_disabled("Sky: 1 1 4 5 5 5")
-}
-
-test "Space pours after a duel has been opened and closed with the mouse" {
-  tab = open_game()
-  tab.click("Sky: 1 1 4 5 5 5")
-  tab.click("Back to the funnel")
-  tab.press("space")
-  wait(1800ms)
-  expect pips_left(tab) == 20
 }
 
 test "the rolls add up, even if they're started twice, and the chart ends at the lead" {

@@ -39,7 +39,7 @@ fn pour_a_miss(tab: BrowserTab) {
   pour(tab, [0, 0, 0, 0, 0])
 }
 
-// In both tests the dice have changed since the page opened, so an earlier table would show.
+// In each test the dice have changed since the page opened, so an earlier table would show.
 test "no key or control takes a die away, before, during or after a pour" {
   set_time_limit(120s)
   tab = resume_game(2)
@@ -65,6 +65,7 @@ test "no key or control takes a die away at the end of a game" {
 
   again = "Play again with new rivals"
   expect_no_die_goes(tab, at_rest + [again], () => expect_to_see(tab, again))
+  expect dice_on(tab).size == 12
 }
 
 test "no key or control changes a die while one is being poured again" {

@@ -26,15 +26,7 @@ test "a miss and a win both play through with the sound on" {
   expect text_of(tab, "#pour") == "Widen the circle"
 }
 
-test "nothing pours behind the help" {
-  tab = open_game()
-  tab.click("How to play")
-  expect tab.is_visible("Got it")
-  tab.press("space")
-  expect not tab.is_visible("Got it") and text_of(tab, "#pour") == "Pour"
-}
-
-test "during a pour, Sound is the only control here that can be used" {
+test "during a pour, Sound is the masthead's only control that can be used" {
   tab = open_game()
   locked = ["Gentle", "Steady", "Brisk", "New game", "How to play"]
   expect locked.all(control => tab.is_enabled(control))

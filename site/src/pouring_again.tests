@@ -100,7 +100,7 @@ test "misses and a stopped pour change no die, and count on the scorecard" {
   expect text_of(tab, ".scorecard dd") == "3 0 12 32"
 }
 
-test "the old die and one that breaks a link miss as they always have, and leave the bench clear" {
+test "a twin of the old die misses, as does one that breaks a link, and neither stays on the bench" {
   set_time_limit(120s)
   tab = open_finale()
   choose_to_pour_again(tab, "Mint")
@@ -256,7 +256,7 @@ test "Ruby can be poured again as often as it's offered" {
 }
 
 // Steady's 3.8 beats a second make 18 in 4.9 seconds, and the first pip lands on the third.
-test "the pace is the twelfth die's" {
+test "a die is poured again at the twelfth die's pace" {
   tab = open_finale()
   choose_to_pour_again(tab, "Mint")
   tab.press("space")
@@ -281,7 +281,7 @@ test "the keyboard goes to the pour, and comes back to the die that it chose" {
   expect text_of(tab, ".duel h3") == "Take Mint, and Jade beats it"
 }
 
-test "How to play explains it" {
+test "How to play explains pouring again" {
   tab = open_game()
   tab.click("How to play")
   expect tab.has_text(css("dialog"), "choose a marked die to pour it again")

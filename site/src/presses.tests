@@ -1,5 +1,5 @@
 import test_tabs { css, open_blank_tab, wait }
-import ./player { resume_game, text_of }
+import ./player { open_game, pips_left, resume_game, text_of }
 
 with test_tabs
 
@@ -17,6 +17,21 @@ test "a finger starts a pour as it lifts, and turns the die once, as it comes do
   expect text_of(tab, ".caption") == "to pour on face 2"
   tab.finger_up()
   expect text_of(tab, ".caption") == "to pour on face 2"
+}
+
+test "a key that's held down counts as one press" {
+  tab = open_game()
+  tab.key_down("space")
+  for _ in 0..3 { tab.key_repeat("space") }
+  tab.key_up("space")
+  expect text_of(tab, "#pour") == "Turn the die" and text_of(tab, ".caption") == "to pour on face 1"
+}
+
+test "Space works a button that was reached by keyboard, and doesn't pour" {
+  tab = open_game()
+  tab.press_in("Plan it first", "space")
+  wait(3s)
+  expect pips_left(tab) == 21 and text_of(tab, ".tray span") == "1 2 3 4 5 6"
 }
 
 // The control that opens each dialog, and the button that closes it.
@@ -38,6 +53,8 @@ test "Space pours after any dialog that a mouse opened, however it was closed" {
   expect text_of(tab, "#pour") == "Pour"
   tab.press("space")
   expect text_of(tab, "#pour") == "Turn the die"
+  wait(1700ms)
+  expect pips_left(tab) == 20
 }
 
 test "Space pours after a click outside a dialog" {
@@ -58,4 +75,12 @@ test "a dialog that the keyboard opened and closed gives the focus back to its c
   tab.press_in(opener, "enter")
   tab.press_in(closer, each("space", "enter", "escape"))
   expect tab.is_focused(opener)
+}
+
+test "nothing pours behind the help" {
+  tab = open_game()
+  tab.click("How to play")
+  expect tab.is_visible("Got it")
+  tab.press("space")
+  expect not tab.is_visible("Got it") and text_of(tab, "#pour") == "Pour"
 }

@@ -1,5 +1,5 @@
 import test_tabs { BrowserTab, css, wait }
-import ./player { let_pips_land, open_game, pips_left, pour, resume_game, text_of }
+import ./player { let_pips_land, open_game, pour, resume_game, text_of }
 
 with test_tabs
 
@@ -89,13 +89,6 @@ test "a blank face has a cut of its own, or doubles the one before it" {
   tab.press("space")
   wait(500ms)
   expect tab.texts(css(".cut")) == ["×2"]
-}
-
-test "Space works a button that was reached by keyboard, and doesn't pour" {
-  tab = open_game()
-  tab.press_in("Plan it first", "space")
-  wait(3s)
-  expect pips_left(tab) == 21 and text_of(tab, ".tray span") == "1 2 3 4 5 6"
 }
 
 test "pressing as each red line reaches the pointers pours the plan" {
