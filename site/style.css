@@ -2,7 +2,8 @@
 
 @palette { color: #2f9c86; buttons: ink }
 
-/* The styles for one file's views are beside it, in src/. These are the ones that they share. */
+/* Most views have their styles beside them, in src/. These are the ones that they share, and those
+   of the frame, the masthead, the headline, the circle's panel and the dialogs. */
 :root {
   --felt: #0d2b2a;
   --ink: #1c1a26;

@@ -1,7 +1,21 @@
-import test_tabs
-import ./player { choose_to_pour_again, open_game, resume_game, strongest_ever }
+import test_tabs { becomes_true }
+import ./player { choose_to_pour_again, open_game, resume_game, strongest_ever, text_of }
 
 with test_tabs
+
+test "the steps in README.md close a first circle" {
+  tab = open_game()
+  tab.click("Gentle")
+  tab.press("space")
+  for pips in [3, 3, 3, 4, 4] {
+    expect becomes_true(10s, () => text_of(tab, ".face-up") == "{pips}")
+    tab.press("space")
+  }
+
+  expect becomes_true(2s, () => tab.is_visible("Widen the circle"))
+  expect text_of(tab, ".brief h2") == "You’ve closed a circle of 3!"
+  expect text_of(tab, ".brief p") == "It beats Ruby 21–12, and loses to Sky 12–21."
+}
 
 test "pressing things at random breaks nothing" {
   set_time_limit(120s)
