@@ -1,6 +1,6 @@
 // The headline, which sets the challenge and then gives the verdict.
 import ./catalog { catalog }
-import ./circle { Challenge }
+import ./circle { Challenge, Circle }
 import ./die { Die, tally }
 import ./faces { Name }
 import ./game
@@ -40,12 +40,7 @@ pub view Brief(challenge: Challenge) {
 view AfterPour(challenge: Challenge, die: Die) {
   <h2>
     match verdict_on(challenge, die) {
-      :works(circle) => match challenge.aim {
-        :widen(_) => "You’ve closed a circle of {circle.pieces.size}!"
-        :strengthen(
-          repour
-        ) => "Stronger: from {repour.strength_to_pass()} to {strength(circle.pieces)}!"
-      }
+      :works(circle) => "{congratulation(challenge, circle)}"
       // Once it's been poured, the old die is a miss like any other twin.
       :old_die(twin) | :twin(twin) => {
         "That’s " <Name color={twin.color}/> " again. The circle needs a new die."
@@ -57,6 +52,14 @@ view AfterPour(challenge: Challenge, die: Die) {
   <p>
     "It {result_against(die, challenge.to_beat())}, and {result_against(die, challenge.to_lose_to())}."
   </p>
+}
+
+fn congratulation(challenge: Challenge, circle: Circle) -> Text {
+  match challenge.aim {
+    :widen(_) => "You’ve closed a circle of {circle.pieces.size}!"
+    :strengthen(repour) =>
+      "Stronger: from {repour.strength_to_pass()} to {strength(circle.pieces)}!"
+  }
 }
 
 fn result_against(die: Die, rival: Piece) -> Text {

@@ -24,7 +24,9 @@ pub fn text_of(tab: BrowserTab, selector: Str) -> Text { tab.texts(css(selector)
 // Each die's name and faces, wherever it sits.
 pub fn dice_on(tab: BrowserTab) -> List<Text> { tab.texts(css(".seat:not(.vacant)")).sorted() }
 
-pub const mint_replaced = "Another tab got there first, so your Mint (2 2 2 5 5 5) has been replaced."
+pub const mint_replaced =
+  "Another tab got there first, so your Mint (2 2 2 5 5 5) has been replaced."
+
 pub const cleared_away = "Another tab began a different game, so this circle was cleared away."
 
 pub fn notice(tab: BrowserTab) -> Text { text_of(tab, "[role=alert] p") }
